@@ -1,0 +1,69 @@
+import ./design { Notch, Share }
+import ./wind { Recording }
+
+// Gives none if the seed is still flying after three minutes.
+fn finish(edit seed: Seed, recording: Recording = :morning, start: Int = 0) -> Ending? {
+  for tick in start..start + 180 * 60 {
+    if seed.step(Air { recording, tick }) is some(ending) { return ending }
+    expect seed.motion.velocity.length() < 25.0
+  }
+
+  none
+}
+
+fn glider_at(x: F64, y: F64, lane: Lane) -> Seed {
+  build = Build(Design(13, 6))
+  var motion = Motion.flicked(build, vec2(x, y), 0.3)
+  motion.velocity += vec2(2.0, 0.0)
+  Seed { build, motion, lane }
+}
+
+test "every journey ends" (
+  wing: Share,
+  balance: Notch,
+  number: u32,
+  recording: Recording,
+  start: u16,
+) {
+  var seed = Seed(Design(wing, balance), number)
+  expect finish(edit seed, recording, start) is not none
+}
+
+test "copies differ, but only slightly" (number: u32) {
+  (plain, seed) = (Build(Design(10, 3)), Seed(Design(10, 3), number))
+  expect seed.build != Seed(Design(10, 3), Int(number) + 1).build
+  expect 0.9 < seed.build.length / plain.length < 1.1
+  expect 0.9 < seed.build.mass / plain.mass < 1.1
+}
+
+test "a number has the same luck in every design" (wing: Share, balance: Notch, number: u32) {
+  (one, other) = (Seed(Design(wing, balance), number), Seed(Design(10, 0), number))
+  expect one.motion.at == other.motion.at and one.lane == other.lane
+  expect one.clinging == other.clinging and one.slip == other.slip
+}
+
+test "a seed that hits a trunk falls at its foot" {
+  var seed = glider_at(109.0, 5.0, 16)
+  expect finish(edit seed) is some(:landed(_))
+  expect seed.knocked_at is not none and 107.0 < seed.motion.at.x < 111.0
+}
+
+test "a seed in another lane slips past that trunk" {
+  var seed = glider_at(109.0, 5.0, 14)
+  expect finish(edit seed) is some(:landed(_))
+  expect seed.knocked_at is none and seed.motion.at.x > 114.0
+}
+
+test "leaves catch a seed that can't slip through them" {
+  var stuck = glider_at(67.0, 18.0, 14)
+  var slippery = Seed { ..stuck, slip: 999 }
+  expect finish(edit stuck) is some(:caught(_, 14))
+
+  // This one comes out on the far side, and rides both clearings out of the forest.
+  expect finish(edit slippery) == :blown_away and slippery.slip < 999
+}
+
+test "a seed that leaves the forest has blown away" {
+  var seed = glider_at(158.0, 30.0, 0)
+  expect finish(edit seed) == :blown_away
+}
