@@ -14,8 +14,8 @@ pub const tick_seconds = 1.0 / 60.0
 
 // A fast wing swings into the wind so sharply that a whole tick would overshoot.
 const steps_per_tick = 3
-const gravity = 8.0
-const flick_speed = 2.5
+const gravity = 9.8
+const flick_speed = 3.6
 
 // `balance` is how far the center of mass is ahead of the wing's middle, as a part of its length.
 pub data Build { length: F64, mass: F64, inertia: F64, balance: F64, kernel_drag: F64 }
@@ -105,7 +105,7 @@ fn wing_at(sine: F64, cosine: F64) -> Coefficients {
   (clinging, square) = (1.0 - stalled, sine * sine)
   Coefficients {
     lift: clinging * 5.2 * sine + stalled * 1.9 * sine * cosine,
-    drag: clinging * (0.17 + 5.0 * square) + stalled * (0.1 + 1.8 * square),
+    drag: clinging * (0.24 + 5.0 * square) + stalled * (0.1 + 1.8 * square),
     center: clinging * (0.3 - 3.5 * square) + stalled * 0.17 * cosine,
   }
 }

@@ -34,7 +34,7 @@ pub fn TestDrop.new(design: Design) -> TestDrop {
 }
 
 fn name_habit(sink: F64, drift: F64, turns: F64, rocking: F64) -> Habit {
-  if sink > 4.0 { return :drop }
+  if sink > 4.2 { return :drop }
   if turns > 1.5 { return :spin }
   if drift > sink { return :glide }
   if rocking > 0.5 { :flutter } else { :drop }

@@ -31,7 +31,7 @@ test "still air never gives a seed energy" (wing: Share, balance: Notch) {
   build = Build(Design(wing, balance))
   energies = TestDrop(Design(wing, balance)).path.map(seen => {
     turning = 0.5 * build.inertia * seen.spin * seen.spin
-    build.mass * (0.5 * seen.velocity.length_squared() + 8.0 * seen.at.y) + turning
+    build.mass * (0.5 * seen.velocity.length_squared() + 9.8 * seen.at.y) + turning
   })
 
   for tick in 1..energies.size { expect energies[tick] < energies[tick - 1] }

@@ -33,7 +33,7 @@ pub fn Seed.new(design: Design, number: Int) -> Seed {
   build = Build(design, quirks)
   Seed {
     build,
-    motion: Motion.flicked(build, twig(number), 0.45 + 0.4 * lean(number, 3)),
+    motion: Motion.flicked(build, twig(number), 0.5 + 0.3 * lean(number, 3)),
     lane: pick(number, 4, forest.lane_count),
     clinging: 1 + pick(number, 5, shaking_ticks),
     slip: 10 + pick(number, 6, 240),

@@ -59,8 +59,9 @@ test "leaves catch a seed that can't slip through them" {
   var slippery = Seed { ..stuck, slip: 999 }
   expect finish(edit stuck) is some(:caught(_, 14))
 
-  // This one comes out on the far side, and rides both clearings out of the forest.
-  expect finish(edit slippery) == :blown_away and slippery.slip < 999
+  // This one comes out on the far side.
+  expect finish(edit slippery) is some(:landed(_))
+  expect slippery.slip < 999 and slippery.motion.at.x > 83.0
 }
 
 test "a seed that leaves the forest has blown away" {

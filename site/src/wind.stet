@@ -7,8 +7,8 @@ import ./forest
 // A tape has a digit for each second, which is the wind's speed above the trees in meters a second.
 // `warmth` is how fast air rises over a wide clearing, and `swirl` is the speed of the eddies.
 pub table Recording | title: Str       | warmth: F64 | swirl: F64 | tape: Str {
-  morning           | "Breezy morning" | 2.3         | 0.55       | "333455432222234543211123356653222112344322122233"
-  noon              | "Warm noon"      | 3.8         | 0.4        | "222332221112233221111222344322111122332211112222"
+  morning           | "Breezy morning" | 1.9         | 0.55       | "333455432222234543211123356653222112344322122233"
+  noon              | "Warm noon"      | 3.4         | 0.4        | "222332221112233221111222344322111122332211112222"
   evening           | "Gusty evening"  | 0.9         | 1.1        | "456898654345799865433457865434689975433456754334"
 }
 
