@@ -1,0 +1,93 @@
+// The designs that are being compared, and the air that they share. A round lasts until a design or
+// the recording changes, and its scores are the only ones that are ever set side by side.
+import ./entry { Entry }
+import ./flock { Flock }
+import ./seed { Ending }
+import ./tally { Tally }
+import ./wind { Air, Recording }
+
+pub data Arrival { entry: Entry, ending: Ending }
+
+// `shakes` has the tick of each shake in this round. `stragglers` are flocks of earlier rounds that
+// still have seeds aloft, and `ledger` counts the seeds of every round.
+pub type Contest {
+  pub readonly seeds_per_shake: Size,
+  pub readonly air: Air = Air { recording: :morning, tick: 0 },
+  pub readonly shakes: List<Int> = [],
+  pub readonly flocks: List<Flock> = [],
+  pub readonly stragglers: List<Flock> = [],
+  pub readonly ledger: Tally = Tally(),
+}
+  // Each design has had the same number of seeds, released at the same moments of the recording.
+  claim every flock in @flocks {
+    flock.shaken_at == @shakes and flock.tally.released == @shakes.size * @seeds_per_shake
+  }
+
+  // Starting a new round loses no seed that's in the air.
+  claim @ledger.aloft == @flocks.sum(count_aloft) + @stragglers.sum(count_aloft)
+
+fn count_aloft(flock: Flock) -> Int { flock.seeds.size }
+
+pub fn Contest.new(seeds_per_shake: Size) -> Contest { Contest { seeds_per_shake } }
+
+pub fn Contest.lineup(self) -> List<Entry> { @flocks.map(flock => flock.entry) }
+
+// The recording is rewound, so a design that's kept meets the gusts that it met before.
+pub fn Contest.begin_round(edit self, lineup: [Entry], recording: Recording) {
+  claim @air == Air { recording, tick: 0 } and @lineup() == lineup
+  claim @ledger == old @ledger
+  claim every flock in @flocks { flock.tally == Tally() }
+
+  @stragglers.append(replace(edit @flocks, lineup.map(entry => Flock(entry))))
+  @air = Air { recording, tick: 0 }
+  @shakes = []
+}
+
+pub fn Contest.shake(edit self) {
+  claim @ledger.released == old @ledger.released + @flocks.size * @seeds_per_shake
+  claim @shakes == old @shakes + [@air.tick]
+
+  for edit flock in @flocks { flock.release(@seeds_per_shake, @air.tick) }
+  @ledger.release(@flocks.size * @seeds_per_shake)
+  @shakes.push(@air.tick)
+}
+
+// Moves every seed on by one tick, and returns an arrival for each one that's no longer aloft.
+pub fn Contest.step(edit self) -> List<Arrival> {
+  claim @ledger.aloft + result.size == old @ledger.aloft
+    and @ledger.released == old @ledger.released
+  claim @air == Air { ..old @air, tick: old @air.tick + 1 }
+
+  // No design is ever flown through air of its own.
+  claim before Flock.step(_, air) { air == old @air }
+
+  var arrivals = step_all(edit @flocks, @air)
+  arrivals.append(step_all(edit @stragglers, @air))
+  @stragglers.retain(flock => count_aloft(flock) > 0)
+  settle_all(edit @ledger, arrivals)
+  @air.tick += 1
+  arrivals
+}
+
+fn step_all(edit flocks: [Flock], air: Air) -> List<Arrival> {
+  claim flocks.sum(count_aloft) + result.size == (old flocks).sum(count_aloft)
+  claim every index, flock in flocks {
+    flock.shaken_at == (old flocks)[index].shaken_at
+      and flock.tally.released == (old flocks)[index].tally.released
+  }
+
+  var arrivals = List<Arrival>()
+  for edit flock in flocks {
+    entry = flock.entry
+    arrivals.append(flock.step(air).map(ending => Arrival { entry, ending }))
+  }
+
+  arrivals
+}
+
+fn settle_all(edit ledger: Tally, arrivals: [Arrival]) {
+  proved require arrivals.size <= ledger.aloft
+  claim ledger.aloft == old ledger.aloft - arrivals.size and ledger.released == old ledger.released
+
+  for arrival in arrivals { ledger.settle(arrival.ending, arrival.entry.design.kernel) }
+}
