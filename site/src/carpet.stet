@@ -1,0 +1,57 @@
+// The paint that landings leave. It has a layer for each color, which counts the seeds on each
+// spot.
+import ./design { Design }
+import ./entry { Entry, Hue }
+import ./forest { Spot, column_count, lane_count }
+
+pub const layer_count = Hue.all.size
+pub const fleck_count = lane_count * column_count * layer_count
+
+// `owners` has the design that each layer belongs to.
+pub type Carpet { pub readonly counts: List<u32>, owners: List<Design?> }
+  claim @counts.size == fleck_count and @owners.size == layer_count
+
+pub fn Carpet.new() -> Carpet {
+  Carpet { counts: List.filled(fleck_count, 0), owners: List.filled(layer_count, none) }
+}
+
+// The counts run from the back lane to the front, with all the layers of a spot together.
+pub fn index_of(spot: Spot, hue: Hue) -> Int {
+  claim 0 <= result < fleck_count and result % layer_count == Int(hue)
+  claim spot_of(result) == spot
+
+  (spot.lane * column_count + spot.column) * layer_count + Int(hue)
+}
+
+pub fn spot_of(index: Size) -> Spot {
+  place = index / layer_count
+  Spot { column: place % column_count, lane: place / column_count % lane_count }
+}
+
+pub fn Carpet.has_layer_for(self, entry: Entry) -> Bool { @owners[Int(entry.hue)] == entry.design }
+
+// Gives a color to a design. If that color was another design's, its old paint is raked away first,
+// so that a color never stands for two designs.
+pub fn Carpet.assign(edit self, entry: Entry) {
+  claim @has_layer_for(entry)
+  claim every index in 0..fleck_count {
+    is_raked = index % layer_count == Int(entry.hue) and not old @has_layer_for(entry)
+    @counts[index] == (if is_raked { 0 } else { (old @counts)[index] })
+  }
+
+  if @has_layer_for(entry) { return }
+  @owners[Int(entry.hue)] = entry.design
+  for index in 0..fleck_count {
+    if index % layer_count == Int(entry.hue) { @counts[index] = 0 }
+  }
+}
+
+// A seed leaves no paint if its color was given to another design while it flew.
+pub fn Carpet.paint(edit self, entry: Entry, spot: Spot) {
+  claim every index in 0..fleck_count {
+    is_painted = index == index_of(spot, entry.hue) and @has_layer_for(entry)
+    @counts[index] == (old @counts)[index] + (if is_painted { 1 } else { 0 })
+  }
+
+  if @has_layer_for(entry) { @counts[index_of(spot, entry.hue)] += 1 }
+}

@@ -1,0 +1,19 @@
+const glider = Entry { hue: :gold, design: Design(12, 6) }
+const spinner = Entry { hue: :teal, design: Design(10, 0) }
+const spot = Spot { column: 120, lane: 7 }
+
+fn count(carpet: Carpet, hue: Hue) -> Int { carpet.counts[index_of(spot, hue)] }
+
+test "paint lasts until its own color is given to another design" {
+  var carpet = Carpet()
+  for entry in [glider, spinner, glider] {
+    carpet.assign(entry)
+    carpet.paint(entry, spot)
+  }
+
+  expect count(carpet, :gold) == 2 and count(carpet, :teal) == 1
+
+  carpet.assign(Entry { ..spinner, hue: :gold })
+  carpet.paint(glider, spot)
+  expect count(carpet, :gold) == 0 and count(carpet, :teal) == 1
+}
