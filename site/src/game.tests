@@ -1,0 +1,90 @@
+import ./design { Notch, Share }
+import ./entry { Hue }
+
+fn run_for(edit game: Game, seconds: Int) {
+  for _ in 0..seconds * 60 { game.step() }
+}
+
+fn paint_of(game: Game, hue: Hue) -> Int {
+  var total = 0
+  for index in Int(hue)..carpet.fleck_count by carpet.layer_count {
+    total += game.carpet.counts[index]
+  }
+
+  total
+}
+
+test "the carpet has each landing where it fell, in its design's color" {
+  var game = Game(20)
+  run_for(edit game, 40)
+  for flock in game.contest.flocks {
+    expect flock.landings.sum() > 0
+    for column, count in flock.landings {
+      spots = List.filled_by(forest.lane_count, lane => forest.Spot { column, lane })
+      expect spots.sum(spot => Int(game.carpet.counts[carpet.index_of(spot, flock.entry.hue)]))
+        == count
+    }
+  }
+}
+
+test "a reshaped design takes one new color, and its old carpet stays" {
+  var game = Game(10)
+  game.keeps_shaking = false
+  run_for(edit game, 15)
+  game.reshape(3, Design(5, 3))
+  game.reshape(3, Design(6, 3))
+  expect game.bench.lineup().map(it => it.hue) == [:poppy, :gold, :teal, :pink]
+
+  painted = paint_of(game, :violet)
+  game.shake()
+  run_for(edit game, 15)
+  expect paint_of(game, :violet) == painted > 0 and paint_of(game, :pink) > 0
+}
+
+test "the ninth design takes over the color that was retired first" {
+  var game = Game(10)
+  game.keeps_shaking = false
+  for wing in 5..=9 {
+    run_for(edit game, 20)
+    expect paint_of(game, :violet) > 0
+    game.reshape(3, Design(wing, 3))
+    game.shake()
+  }
+
+  expect game.bench.entry(3).hue == :violet and paint_of(game, :violet) == 0
+}
+
+test "the tree shakes itself every 19 seconds, and leaves a half-made design on the bench" {
+  var game = Game(5)
+  game.reshape(0, Design(5, 0))
+  run_for(edit game, 40)
+  expect game.contest.shakes == [0, 19 * 60, 38 * 60] and game.has_new_designs()
+}
+
+test "the air holds three shakes at most" {
+  var game = Game(5)
+  for _ in 0..6 { game.shake() }
+  expect game.contest.ledger.released == 60 and not game.can_shake()
+}
+
+type Pause = Int where 0 <= it <= 12
+type Move = shake | reshape(Slot, Share, Notch) | play(Recording) | wait(Pause)
+
+test "whatever a child does, no seed paints twice and the air is never overfull" (
+  moves: List<Move>,
+) {
+  var game = Game(1)
+  for move in moves {
+    match move {
+      :shake => game.shake()
+      :reshape(slot, wing, balance) => game.reshape(slot, Design(wing, balance))
+      :play(recording) => game.play(recording)
+      :wait(seconds) => run_for(edit game, seconds)
+    }
+
+    expect game.contest.ledger.aloft <= 12
+  }
+
+  ledger = game.contest.ledger
+  expect game.carpet.counts.sum(count => Int(count)) <= ledger.sunlit + ledger.shaded
+}
