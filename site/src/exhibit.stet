@@ -1,0 +1,52 @@
+// The page's state, and the loop that moves it on and draws it.
+import browser
+import gpu
+import graphics
+import ./draw/camera { Camera }
+import ./draw/picture { Picture }
+import ./rules/flight { tick_seconds }
+import ./rules/game { Game }
+
+pub var game = Game()
+pub var has_gpu: Bool? = none
+var screen: HTMLCanvasElement? = none
+var camera = Camera {}
+
+pub fn draw_on(canvas: HTMLCanvasElement) { @screen = canvas }
+
+// A browser may take its GPU away, as after a long sleep, and then have none for a while.
+task find_gpu {
+  loop {
+    @has_gpu = await gpu.start()
+    if @has_gpu == true {
+      await gpu.lost()
+      @has_gpu = none
+    }
+
+    await sleep(2s)
+  }
+}
+
+task animate {
+  run while @has_gpu == true and @screen is some(canvas)
+
+  var picture = Picture(@game)
+  var last_frame = await Window.next_frame(), unspent = tick_seconds / 4.0
+  loop {
+    now = await Window.next_frame()
+
+    // Ticks are all the same length, so a slow machine shows the same flights. A hidden tab gets no
+    // frames, so the gap is limited.
+    unspent = min(unspent + (now - last_frame) / 1000.0, 4.25 * tick_seconds)
+    last_frame = now
+    while unspent >= tick_seconds {
+      @game.step()
+      picture.step(@game, tick_seconds)
+      unspent -= tick_seconds
+    }
+
+    graphics.resize_to_display(canvas)
+    @camera.aspect = F32(max(canvas.width, 1)) / F32(max(canvas.height, 1))
+    picture.draw(canvas, @camera)
+  }
+}
