@@ -19,3 +19,11 @@ test "there's sky above and soil below, and the ground is bright just where it s
     expect color_at(tab, sunlit, -8.5).g > color_at(tab, shaded, -8.5).g + 40
   }
 }
+
+test "the mother tree has a brown trunk and a green crown" {
+  tab = open_forest()
+  trunk = color_at(tab, 27.4, 10.0)
+  expect trunk.r > trunk.g and trunk.r > trunk.b
+  crown = List.filled_by(8, k => color_at(tab, 21.0 + 2.0 * F64(k), 36.0))
+  expect crown.count(leaf => leaf.g > leaf.b + 15 and leaf.g > leaf.r) >= 5
+}

@@ -47,6 +47,6 @@ task animate {
 
     graphics.resize_to_display(canvas)
     @camera.aspect = F32(max(canvas.width, 1)) / F32(max(canvas.height, 1))
-    picture.draw(canvas, @camera)
+    picture.draw(canvas, @game, @camera)
   }
 }

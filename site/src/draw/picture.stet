@@ -2,20 +2,23 @@
 import browser
 import graphics { Frame }
 import shading { black }
-import ../rules/forest
+import ../rules/forest { Tree }
 import ../rules/game { Game }
+import ../rules/seed
 import ./backdrop
 import ./camera { Camera }
 import ./ground
 import ./scene { Light, Scene, light_of }
+import ./trees { Figure }
 
 // An F32 would get too coarse to animate with after some hours, so the shaders' clock starts over.
 const clock_period = 3600.0
 
-pub type Picture { light: Light, time: F64 = 0.0, drift: F64 = 0.0 }
+pub type Picture { figures: List<Figure>, light: Light, time: F64 = 0.0, drift: F64 = 0.0 }
 
 pub fn Picture.new(game: Game) -> Picture {
-  Picture { light: light_of(game.contest.air.recording) }
+  figures = forest.trees.sorted_by(tree => tree.lane).map(tree => Figure(tree))
+  Picture { figures, light: light_of(game.contest.air.recording) }
 }
 
 // Keeps up with the game, which has just moved on by this long.
@@ -27,7 +30,7 @@ pub fn Picture.step(edit self, game: Game, seconds: F64) {
   if @time > clock_period { (@time, @drift) = (0.0, 0.0) }
 }
 
-pub fn Picture.draw(self, canvas: HTMLCanvasElement, camera: Camera) {
+pub fn Picture.draw(self, canvas: HTMLCanvasElement, game: Game, camera: Camera) {
   frame = Frame(canvas)
   scene = Scene {
     light: @light,
@@ -46,5 +49,15 @@ pub fn Picture.draw(self, canvas: HTMLCanvasElement, camera: Camera) {
         ground.color_at(scene, at)
       }
     })
+
+    for figure in @figures { figure.draw(edit pass, scene, bend_of(figure.tree, game)) }
   })
+}
+
+// A tree leans with the gusts, and the mother tree also rocks while it's shaken.
+fn bend_of(tree: Tree, game: Game) -> F32 {
+  leaning = F32(game.contest.air.gust(F64(tree.x))) * 0.11
+  ticks = game.ticks_since_shake() else return leaning
+  if tree != forest.mother or ticks > seed.shaking_ticks { return leaning }
+  leaning + (F32(ticks) * 0.3).sin() * 1.6 * (1 - F32(ticks) / F32(seed.shaking_ticks))
 }
