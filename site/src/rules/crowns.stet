@@ -13,8 +13,16 @@ const golden_angle = 2.39996
 // An ellipse of leaves.
 pub data Clump { center: Vector, radii: Vector }
 
-// These are in the same order as the trees.
-const crowns = forest.trees.map(tree => clumps_of(tree))
+data Crown { tree: Tree, clumps: List<Clump> }
+
+// The mother tree's leaves don't count, since the shaking clears its seeds out of them.
+const crowns = forest.trees
+  .filter(tree => tree != forest.mother)
+  .map(tree => Crown { tree, clumps: clumps_of(tree) })
+
+const trunks_by_lane = List.filled_by(forest.lane_count, lane => {
+  forest.trees.filter(tree => (tree.lane - lane).abs() <= trunk_lanes)
+})
 
 pub fn clumps_of(tree: Tree) -> List<Clump> {
   (height, spread) = (F64(tree.height), F64(tree.spread))
@@ -57,20 +65,20 @@ pub fn trunk_radius(tree: Tree, y: F64) -> F64 {
 }
 
 pub fn trunk_at(place: Vector, lane: Lane) -> Tree? {
-  for tree in forest.trees {
-    if (tree.lane - lane).abs() > trunk_lanes or place.y > trunk_height(tree) { continue }
+  for tree in trunks_by_lane[lane] {
+    if place.y > trunk_height(tree) { continue }
     if (place.x - F64(tree.x)).abs() < trunk_radius(tree, place.y) { return tree }
   }
 
   none
 }
 
-// The mother tree's leaves don't count, since the shaking clears its seeds out of them.
 pub fn is_in_leaves(place: Vector, lane: Lane) -> Bool {
-  for index, tree in forest.trees {
-    if (tree.lane - lane).abs() > crown_lanes or tree.x == forest.mother.x { continue }
+  for crown in crowns {
+    tree = crown.tree
     if (place.x - F64(tree.x)).abs() > F64(tree.spread + 1) { continue }
-    for clump in crowns[index] {
+    if (tree.lane - lane).abs() > crown_lanes { continue }
+    for clump in crown.clumps {
       if ((place - clump.center) / clump.radii).length_squared() < 1.0 { return true }
     }
   }

@@ -56,18 +56,23 @@ pub fn Motion.flicked(build: Build, at: Vector, dip: F64) -> Motion {
 // Moves the seed on by one tick.
 pub fn Motion.fly(edit self, build: Build, wind: Vector) {
   seconds = tick_seconds / F64(steps_per_tick)
-  for _ in 0..steps_per_tick {
-    through_air = @velocity - wind
-    push = push_of_air(build, through_air.dot(@heading), @heading.cross(through_air), @spin)
-    force = vec2(push.along, push.across).rotate(@heading)
-    @velocity += (force / build.mass - vec2(0.0, gravity)) * seconds
-    @spin += push.torque / build.inertia * seconds
-    @spin /= 1.0 + spin_drag(build) * @spin.abs() / build.inertia * seconds
-    @at += @velocity * seconds
 
-    turned = @heading.rotate(vec2(1.0, @spin * seconds))
-    @heading = turned / turned.length_squared().sqrt()
+  // In a browser, each vector that's stored in a field is allocated, and one in a local isn't.
+  var at = @at, heading = @heading, velocity = @velocity, spin = @spin
+  for _ in 0..steps_per_tick {
+    through_air = velocity - wind
+    push = push_of_air(build, through_air.dot(heading), heading.cross(through_air), spin)
+    force = vec2(push.along, push.across).rotate(heading)
+    velocity += (force / build.mass - vec2(0.0, gravity)) * seconds
+    spin += push.torque / build.inertia * seconds
+    spin /= 1.0 + spin_drag(build) * spin.abs() / build.inertia * seconds
+    at += velocity * seconds
+
+    turned = heading.rotate(vec2(1.0, spin * seconds))
+    heading = turned / turned.length_squared().sqrt()
   }
+
+  self = Motion { at, heading, velocity, spin }
 }
 
 // The force along the wing and across it, and the torque about the center of mass.

@@ -1,5 +1,6 @@
 // The recorded gusts. Nothing here is random and nothing is remembered, so the air depends only on
 // which recording is playing, and how far it has got.
+import math { tau }
 import vectors { vec2 }
 import ./flight { Vector, tick_seconds }
 import ./forest
@@ -54,10 +55,17 @@ pub fn Air.updraft(self, place: Vector) -> F64 {
 // pile it up.
 fn Air.eddies(self, place: Vector) -> Vector {
   seconds = @seconds()
-  broad = vec2(0.5, -0.9) * (place.x * 0.135 + place.y * 0.075 - seconds * 0.7).sin()
-  middling = vec2(0.8, 0.6) * (place.x * 0.18 - place.y * 0.24 - seconds * 0.9).sin()
-  fine = vec2(-0.4, 0.5) * (place.x * 0.45 + place.y * 0.36 - seconds * 1.7).sin()
+  broad = vec2(0.5, -0.9) * wave(place.x * 0.135 + place.y * 0.075 - seconds * 0.7)
+  middling = vec2(0.8, 0.6) * wave(place.x * 0.18 - place.y * 0.24 - seconds * 0.9)
+  fine = vec2(-0.4, 0.5) * wave(place.x * 0.45 + place.y * 0.36 - seconds * 1.7)
   (broad + middling + fine) * @recording.swirl
+}
+
+// Two parabolas that are close to a sine, and several times quicker.
+fn wave(angle: F64) -> F64 {
+  turns = angle / tau
+  phase = 1.0 - 2.0 * (turns - turns.floor())
+  4.0 * phase * (1.0 - phase.abs())
 }
 
 // Goes smoothly from 0.0 to 1.0 as `part` does, and no farther.
