@@ -1,5 +1,7 @@
-import test_tabs { open_tab }
-import ./looking { color_at, open_forest }
+import test_tabs { BrowserTab, open_tab }
+import ./rules/game { Game }
+import ./rules/seed { Seed }
+import ./looking { color_at, color_in_lane, game_after, looks_like, open_forest, pass_time }
 
 with test_tabs
 
@@ -8,6 +10,7 @@ test "a browser with no GPU is told so" {
 }
 
 test "there's sky above and soil below, and the ground is bright just where it scores" {
+  set_time_limit(5m)
   tab = open_forest()
   (sky, soil) = (color_at(tab, 150.0, 50.0), color_at(tab, 150.0, -11.0))
   expect sky.b > sky.r + 30 and sky.b > 140
@@ -21,9 +24,42 @@ test "there's sky above and soil below, and the ground is bright just where it s
 }
 
 test "the mother tree has a brown trunk and a green crown" {
+  set_time_limit(5m)
   tab = open_forest()
   trunk = color_at(tab, 27.4, 10.0)
   expect trunk.r > trunk.g and trunk.r > trunk.b
   crown = List.filled_by(8, k => color_at(tab, 21.0 + 2.0 * F64(k), 36.0))
   expect crown.count(leaf => leaf.g > leaf.b + 15 and leaf.g > leaf.r) >= 5
+}
+
+// Nothing hides such a seed, since it's in front of the trees and has no other seed over it.
+fn is_in_plain_view(seed: Seed, game: Game) -> Bool {
+  seed.lane == 19
+    and game.contest.flocks.sum(flock => {
+      flock.seeds.count(
+        other => other.lane >= 16 and (other.motion.at - seed.motion.at).length() < 1.7
+      )
+    }) == 1
+}
+
+fn shows_seeds_of(tab: BrowserTab, game: Game) -> Bool {
+  game.contest.flocks.all(flock => {
+    loners = flock.seeds.filter(seed => is_in_plain_view(seed, game))
+    not loners.is_empty() and loners.all(seed => {
+      looks_like(color_in_lane(tab, seed.motion.at.x, seed.motion.at.y, seed.lane), flock.entry.hue)
+    })
+  })
+}
+
+test "each design's seeds are drawn in its color, where the rules have them" {
+  set_time_limit(5m)
+  tab = open_forest()
+  pass_time(tab, 8s)
+
+  // The page drops a tick when a frame is late, so it may be a moment behind the clock.
+  var game = game_after(470)
+  while not shows_seeds_of(tab, game) {
+    game.step()
+    expect game.contest.air.tick < 490
+  }
 }

@@ -37,7 +37,7 @@ task animate {
 
     // Ticks are all the same length, so a slow machine shows the same flights. A hidden tab gets no
     // frames, so the gap is limited.
-    unspent = min(unspent + (now - last_frame) / 1000.0, 4.25 * tick_seconds)
+    unspent = min(unspent + (now - last_frame) / 1000.0, 2.25 * tick_seconds)
     last_frame = now
     while unspent >= tick_seconds {
       @game.step()

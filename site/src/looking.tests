@@ -1,5 +1,8 @@
 // Helpers for the tests that look at the picture.
 import test_tabs { BrowserTab, TestColor, css, open_blank_tab, wait }
+import vectors { vec3 }
+import ./rules/entry { Hue }
+import ./rules/game { Game }
 
 pub fn open_forest() -> BrowserTab {
   tab = open_blank_tab()
@@ -13,7 +16,7 @@ pub fn open_forest() -> BrowserTab {
 // Drawing in software is slow, so only the last few frames are drawn.
 pub fn pass_time(tab: BrowserTab, time: Duration) {
   tab.set_gpu_drawing(false)
-  tab.set_frame_rate(15)
+  tab.set_frame_rate(30)
   wait(time)
   tab.set_frame_rate(60)
   tab.set_gpu_drawing(true)
@@ -26,4 +29,25 @@ pub fn color_at(tab: BrowserTab, x: F64, y: F64) -> TestColor {
   box = tab.bounding_box(css("canvas"))
   scale = box.width / 160.0
   tab.color_at(css("canvas"), x * scale, box.height - (y + 22.0) * scale)
+}
+
+// The color of something that's `y` meters above a lane. This works out the place for itself, so
+// that a slip in the drawing's own sums will show.
+pub fn color_in_lane(tab: BrowserTab, x: F64, y: F64, lane: Int) -> TestColor {
+  nearness = (F64(lane) + 0.5) * 0.45
+  color_at(tab, x - (9.0 - nearness) * 0.35, y - nearness * (1.0 - y / 50.0))
+}
+
+// Whether a color is a lighter or a darker shade of a hue.
+pub fn looks_like(color: TestColor, hue: Hue) -> Bool {
+  seen = vec3(F64(color.r), F64(color.g), F64(color.b))
+  wanted = vec3(F64(hue.hex >> 16), F64((hue.hex >> 8) & 255), F64(hue.hex & 255))
+  seen.length() > 120.0 and seen.normalize_or_zero().dot(wanted.normalize_or_zero()) > 0.988
+}
+
+// The gusts are recorded, so this is what a page that's left alone has after that long.
+pub fn game_after(ticks: Int) -> Game {
+  var game = Game()
+  for _ in 0..ticks { game.step() }
+  game
 }

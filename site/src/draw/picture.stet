@@ -1,6 +1,6 @@
 // Draws a game, from back to front. All of this can be made again if the GPU is lost.
 import browser
-import graphics { Frame }
+import graphics { Frame, RenderPass }
 import shading { black }
 import ../rules/forest { Tree }
 import ../rules/game { Game }
@@ -9,6 +9,7 @@ import ./backdrop
 import ./camera { Camera }
 import ./ground
 import ./scene { Light, Scene, light_of }
+import ./seeds { Swarm }
 import ./trees { Figure }
 
 // An F32 would get too coarse to animate with after some hours, so the shaders' clock starts over.
@@ -50,8 +51,22 @@ pub fn Picture.draw(self, canvas: HTMLCanvasElement, game: Game, camera: Camera)
       }
     })
 
-    for figure in @figures { figure.draw(edit pass, scene, bend_of(figure.tree, game)) }
+    @draw_lanes(edit pass, scene, game)
   })
+}
+
+// Each tree hides what's in the lanes behind it.
+fn Picture.draw_lanes(self, edit pass: RenderPass, scene: Scene, game: Game) {
+  swarm = Swarm(game, scene)
+  var drawn_to: F32 = 0
+  for figure in @figures {
+    lane = F32(figure.tree.lane)
+    if lane > drawn_to { swarm.draw(edit pass, scene, drawn_to, lane) }
+    drawn_to = lane
+    figure.draw(edit pass, scene, bend_of(figure.tree, game))
+  }
+
+  swarm.draw(edit pass, scene, drawn_to, F32(forest.lane_count))
 }
 
 // A tree leans with the gusts, and the mother tree also rocks while it's shaken.

@@ -53,11 +53,9 @@ pub fn Motion.flicked(build: Build, at: Vector, dip: F64) -> Motion {
   Motion { at, heading, velocity: heading * (flick_speed * lead) }
 }
 
-// Moves the seed on by one tick.
-pub fn Motion.fly(edit self, build: Build, wind: Vector) {
+pub fn Motion.after_tick(self, build: Build, wind: Vector) -> Motion {
   seconds = tick_seconds / F64(steps_per_tick)
 
-  // In a browser, each vector that's stored in a field is allocated, and one in a local isn't.
   var at = @at, heading = @heading, velocity = @velocity, spin = @spin
   for _ in 0..steps_per_tick {
     through_air = velocity - wind
@@ -72,7 +70,7 @@ pub fn Motion.fly(edit self, build: Build, wind: Vector) {
     heading = turned / turned.length_squared().sqrt()
   }
 
-  self = Motion { at, heading, velocity, spin }
+  Motion { at, heading, velocity, spin }
 }
 
 // The force along the wing and across it, and the torque about the center of mass.

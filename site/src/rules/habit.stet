@@ -22,7 +22,7 @@ pub fn TestDrop.new(design: Design) -> TestDrop {
   var motion = Motion.flicked(build, vec2(0.0, 0.0), 0.5), path = List<Motion>()
   for _ in 0..settling_ticks + watched_seconds * ticks_per_second {
     path.push(motion)
-    motion.fly(build, vec2(0.0, 0.0))
+    motion = motion.after_tick(build, vec2(0.0, 0.0))
   }
 
   watched = path[settling_ticks..]

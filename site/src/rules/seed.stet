@@ -66,7 +66,7 @@ pub fn Seed.step(edit self, air: Air) -> Ending? {
     return none
   }
 
-  @motion.fly(@build, air.at(@motion.at))
+  @motion = @motion.after_tick(@build, air.at(@motion.at))
   if crowns.trunk_at(@motion.at, @lane) is some(tree) { @bounce_off(tree, air.tick) }
 
   column = forest.column_at(@motion.at.x) else return :blown_away
