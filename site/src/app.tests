@@ -1,4 +1,5 @@
 import test_tabs { BrowserTab, open_tab }
+import ./rules/entry { Hue }
 import ./rules/game { Game }
 import ./rules/seed { Seed }
 import ./looking { color_at, color_in_lane, game_after, looks_like, open_forest, pass_time }
@@ -62,4 +63,30 @@ test "each design's seeds are drawn in its color, where the rules have them" {
     game.step()
     expect game.contest.air.tick < 490
   }
+}
+
+// How many of 40 places along ten meters of ground have this hue, `y` meters above a lane.
+fn count_along(tab: BrowserTab, hue: Hue, from: F64, lane: Int, y: F64 = 0.0) -> Int {
+  List
+    .filled_by(40, k => color_in_lane(tab, from + F64(k) / 4.0, y, lane))
+    .count(color => looks_like(color, hue))
+}
+
+test "landings paint a carpet where they fall, which outlasts a lost GPU" {
+  set_time_limit(10m)
+  tab = open_forest()
+  expect count_along(tab, :violet, 53.0, 12) == 0
+
+  // The violet seeds drop into the first clearing, and get nowhere near the second.
+  pass_time(tab, 14s)
+  expect count_along(tab, :violet, 53.0, 12) > 10
+  expect count_along(tab, :violet, 95.0, 12) == 0
+
+  // Only flowers stand above the back of the clearing, and none stand in the shade.
+  expect count_along(tab, :violet, 53.0, 0, y: 1.0) > 0
+  expect count_along(tab, :violet, 41.0, 0, y: 1.0) == 0
+
+  tab.lose_gpu(missing_for: 1s)
+  pass_time(tab, 4s)
+  expect count_along(tab, :violet, 53.0, 12) > 10
 }

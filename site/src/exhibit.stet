@@ -39,11 +39,11 @@ task animate {
     // frames, so the gap is limited.
     unspent = min(unspent + (now - last_frame) / 1000.0, 2.25 * tick_seconds)
     last_frame = now
-    while unspent >= tick_seconds {
-      @game.step()
-      picture.step(@game, tick_seconds)
-      unspent -= tick_seconds
-    }
+    ticks = (unspent / tick_seconds).floor().to_int_clamped(0, 2)
+    seconds = F64(ticks) * tick_seconds
+    unspent -= seconds
+    for _ in 0..ticks { @game.step() }
+    picture.step(@game, seconds)
 
     graphics.resize_to_display(canvas)
     @camera.aspect = F32(max(canvas.width, 1)) / F32(max(canvas.height, 1))

@@ -8,6 +8,7 @@ import ../rules/seed
 import ./backdrop
 import ./camera { Camera }
 import ./ground
+import ./meadow { Meadow }
 import ./scene { Light, Scene, light_of }
 import ./seeds { Swarm }
 import ./trees { Figure }
@@ -15,17 +16,24 @@ import ./trees { Figure }
 // An F32 would get too coarse to animate with after some hours, so the shaders' clock starts over.
 const clock_period = 3600.0
 
-pub type Picture { figures: List<Figure>, light: Light, time: F64 = 0.0, drift: F64 = 0.0 }
+pub type Picture {
+  figures: List<Figure>,
+  meadow: Meadow,
+  light: Light,
+  time: F64 = 0.0,
+  drift: F64 = 0.0,
+}
 
 pub fn Picture.new(game: Game) -> Picture {
   figures = forest.trees.sorted_by(tree => tree.lane).map(tree => Figure(tree))
-  Picture { figures, light: light_of(game.contest.air.recording) }
+  Picture { figures, meadow: Meadow(), light: light_of(game.contest.air.recording) }
 }
 
 // Keeps up with the game, which has just moved on by this long.
 pub fn Picture.step(edit self, game: Game, seconds: F64) {
   air = game.contest.air
   @light += (light_of(air.recording) - @light) * F32(seconds * 2.5)
+  @meadow.grow(game.carpet, F32(seconds))
   @time += seconds
   @drift += air.gust(F64(forest.mother.x)) * seconds
   if @time > clock_period { (@time, @drift) = (0.0, 0.0) }
@@ -51,6 +59,7 @@ pub fn Picture.draw(self, canvas: HTMLCanvasElement, game: Game, camera: Camera)
       }
     })
 
+    @meadow.draw_carpet(edit pass, scene)
     @draw_lanes(edit pass, scene, game)
   })
 }
@@ -61,12 +70,17 @@ fn Picture.draw_lanes(self, edit pass: RenderPass, scene: Scene, game: Game) {
   var drawn_to: F32 = 0
   for figure in @figures {
     lane = F32(figure.tree.lane)
-    if lane > drawn_to { swarm.draw(edit pass, scene, drawn_to, lane) }
+    if lane > drawn_to { @draw_slice(edit pass, scene, swarm, drawn_to, lane) }
     drawn_to = lane
     figure.draw(edit pass, scene, bend_of(figure.tree, game))
   }
 
-  swarm.draw(edit pass, scene, drawn_to, F32(forest.lane_count))
+  @draw_slice(edit pass, scene, swarm, drawn_to, F32(forest.lane_count))
+}
+
+fn Picture.draw_slice(self, edit pass: RenderPass, scene: Scene, swarm: Swarm, from: F32, to: F32) {
+  @meadow.draw_flowers(edit pass, scene, from, to)
+  swarm.draw(edit pass, scene, from, to)
 }
 
 // A tree leans with the gusts, and the mother tree also rocks while it's shaken.

@@ -1,0 +1,119 @@
+// The carpet's flecks of paint, and the flowers that come up where it lies in the sun.
+import gpu
+import graphics { RenderPass }
+import shading { Quad, Rgb, Rgba, Vec2, abs, cos, log2, random, sin, sqrt, srgb, vec2, white }
+import ../rules/carpet { Carpet, layer_count }
+import ../rules/entry { Hue }
+import ../rules/forest
+import ./scene { Scene, project }
+
+const hue_colors = Hue.all.map(hue => srgb(hue.hex))
+const stem_color = srgb(0x3f7a2c)
+
+// A flower for every fleck would hide the carpet.
+const flowering_share: F32 = 0.11
+
+// One of the carpet's counts. `size` eases toward what that count calls for, and is still growing
+// by `growth`.
+data Fleck { index: u32, at: Vec2, lane: F32, color: Rgb, size: F32 = 0, growth: F32 = 0 }
+
+fn Fleck.new(index: Size) -> Fleck {
+  spot = carpet.spot_of(index)
+  x = (F32(spot.column) + random(index * 3)) / F32(forest.columns_per_meter)
+  lane = F32(spot.lane)
+  brightness: F32 = if forest.is_sunlit(spot.column) { 1 } else { 0.42 }
+  Fleck {
+    index: u32(index),
+    at: project(vec2(x, 0), lane + random(index * 3 + 1) - 0.5),
+    lane,
+    color: hue_colors[index % layer_count] * brightness,
+  }
+}
+
+pub type Meadow { flecks: gpu.Buffer<Fleck>, flowers: gpu.Buffer<Fleck> }
+
+pub fn Meadow.new() -> Meadow {
+  flecks = List.filled_by(carpet.fleck_count, index => Fleck(index))
+  flowers = flecks.filter(fleck => {
+    random(Int(fleck.index) * 3 + 2) < flowering_share
+      and forest.is_sunlit(carpet.spot_of(fleck.index).column)
+  })
+
+  Meadow { flecks: gpu.Buffer.of(flecks), flowers: gpu.Buffer.of(flowers) }
+}
+
+pub fn Meadow.grow(edit self, painted: Carpet, seconds: F32) {
+  counts = gpu.Buffer.of(painted.counts)
+  @flecks.each(
+    (_, edit fleck) => fleck.ease_to(radius_for(fleck.index, counts.items()), seconds * 7)
+  )
+  @flowers.each(
+    (_, edit flower) => flower.ease_to(height_for(counts.items()[flower.index]), seconds * 0.6)
+  )
+}
+
+fn Fleck.ease_to(edit self, size: F32, rate: F32) {
+  @growth = size - @size
+  @size += @growth * min(rate, 1)
+}
+
+// The colors on a spot share it out, so however deep the carpet gets, the commonest shows the most.
+fn radius_for(index: u32, counts: [u32]) -> F32 {
+  if counts[index] == 0 { return 0 }
+  first = index - index % u32(layer_count)
+  var total: F32 = 0
+  for layer in 0..layer_count { total += F32(counts[first + u32(layer)]) }
+  min(0.33 + 0.06 * log2(total), 0.6) * sqrt(F32(counts[index]) / total)
+}
+
+fn height_for(count: u32) -> F32 {
+  if count == 0 { 0 } else { min(1.7 + 0.55 * log2(F32(count)), 4.2) }
+}
+
+pub fn Meadow.draw_carpet(self, edit pass: RenderPass, scene: Scene) {
+  pass.draw_quads(
+    @flecks,
+    :alpha,
+    fleck => Quad.rectangle(
+      fleck.at,
+      vec2(2.6, 1.6) * fleck.size,
+      sin(fleck.at.x * 5 + fleck.lane) * 0.4,
+    ),
+    (pixel, fleck) => {
+      outside = ((pixel.uv * 2 - 1).length() - 0.85) * fleck.size
+
+      // Fresh paint sparkles.
+      fleck.color.mix(white, max(fleck.growth, 0) * 2).with_alpha(scene.cover(outside))
+    },
+  )
+}
+
+// Draws the flowers in the lanes from `from` up to `to`.
+pub fn Meadow.draw_flowers(self, edit pass: RenderPass, scene: Scene, from: F32, to: F32) {
+  pass.draw_quads(
+    @flowers,
+    :alpha,
+    flower => {
+      height = if from <= flower.lane < to { flower.size } else { 0 }
+      upward = vec2(0.06 + 0.07 * sin(scene.drift * 0.7 - flower.at.x * 0.6), 0.5) * height
+      Quad { center: flower.at + upward, across: vec2(0.3 * height, 0), down: upward }
+    },
+    (pixel, flower) => flower.bloom_at(scene, vec2((pixel.uv.x - 0.5) * 0.6, pixel.uv.y)),
+  )
+}
+
+// `place` is measured from the foot of the stem, in flower heights.
+fn Fleck.bloom_at(self, scene: Scene, place: Vec2) -> Rgba {
+  stem = scene.cover(max(abs(place.x) - 0.018, place.y - 0.8) * @size)
+  on_leaf = vec2(abs(place.x) - 0.12, place.y - 0.32).rotate(vec2(0.8, -0.6))
+  leaves = scene.cover(((on_leaf * vec2(0.35, 1)).length() - 0.05) * @size)
+
+  on_head = place - vec2(0, 0.78)
+  petal_length = 0.12 + 0.08 * abs(cos(2.5 * on_head.y.atan2(on_head.x) + @lane))
+  petals = scene.cover((on_head.length() - petal_length) * @size)
+  heart = scene.cover((on_head.length() - 0.055) * @size)
+  stem_color
+    .mix(@color, petals)
+    .mix(@color * 0.15, heart)
+    .with_alpha(max(max(stem, leaves), petals))
+}
