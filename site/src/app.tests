@@ -90,3 +90,18 @@ test "landings paint a carpet where they fall, which outlasts a lost GPU" {
   pass_time(tab, 4s)
   expect count_along(tab, :violet, 53.0, 12) > 10
 }
+
+test "each design's seam in the soil is marked under its landings, and nowhere else" {
+  set_time_limit(10m)
+  tab = open_forest()
+  pass_time(tab, 18s)
+  (earlier, later) = (game_after(17 * 60).contest.flocks, game_after(19 * 60).contest.flocks)
+  for row, flock in earlier {
+    for meter in 0..160 by 4 {
+      is_marked =
+        looks_like(color_at(tab, F64(meter) + 0.5, -11.3 - 2.3 * F64(row)), flock.entry.hue)
+      if flock.landings[meter * 2] > 0 { expect is_marked }
+      if later[row].landings[meter * 2..meter * 2 + 2].sum() == 0 { expect not is_marked }
+    }
+  }
+}

@@ -9,8 +9,10 @@ import ./backdrop
 import ./camera { Camera }
 import ./ground
 import ./meadow { Meadow }
+import ./ranges
 import ./scene { Light, Scene, light_of }
 import ./seeds { Swarm }
+import ./strokes
 import ./trees { Figure }
 
 // An F32 would get too coarse to animate with after some hours, so the shaders' clock starts over.
@@ -59,6 +61,7 @@ pub fn Picture.draw(self, canvas: HTMLCanvasElement, game: Game, camera: Camera)
       }
     })
 
+    strokes.draw(edit pass, scene, ranges.chart(game.contest.flocks))
     @meadow.draw_carpet(edit pass, scene)
     @draw_lanes(edit pass, scene, game)
   })
