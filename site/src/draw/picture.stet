@@ -13,7 +13,9 @@ import ./ranges
 import ./scene { Light, Scene, light_of }
 import ./seeds { Swarm }
 import ./strokes
+import ./trails { Trails }
 import ./trees { Figure }
+import ./wisps
 
 // An F32 would get too coarse to animate with after some hours, so the shaders' clock starts over.
 const clock_period = 3600.0
@@ -21,6 +23,7 @@ const clock_period = 3600.0
 pub type Picture {
   figures: List<Figure>,
   meadow: Meadow,
+  trails: Trails = Trails(),
   light: Light,
   time: F64 = 0.0,
   drift: F64 = 0.0,
@@ -36,6 +39,7 @@ pub fn Picture.step(edit self, game: Game, seconds: F64) {
   air = game.contest.air
   @light += (light_of(air.recording) - @light) * F32(seconds * 2.5)
   @meadow.grow(game.carpet, F32(seconds))
+  @trails.follow(game.contest)
   @time += seconds
   @drift += air.gust(F64(forest.mother.x)) * seconds
   if @time > clock_period { (@time, @drift) = (0.0, 0.0) }
@@ -63,6 +67,8 @@ pub fn Picture.draw(self, canvas: HTMLCanvasElement, game: Game, camera: Camera)
 
     strokes.draw(edit pass, scene, ranges.chart(game.contest.flocks))
     @meadow.draw_carpet(edit pass, scene)
+    strokes.draw(edit pass, scene, wisps.streaks(game.contest.air, @time))
+    strokes.draw(edit pass, scene, @trails.ribbons)
     @draw_lanes(edit pass, scene, game)
   })
 }

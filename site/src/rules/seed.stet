@@ -18,6 +18,7 @@ pub type Ending = landed(Spot) | caught(at: Vector, lane: Lane) | blown_away
 // A seed clings to its twig for `clinging` more ticks, and can slip through leaves for `slip` more
 // before they catch it. `knocked_at` is the tick when it first hit a trunk.
 pub data Seed {
+  number: Int = 0,
   build: Build,
   motion: Motion,
   lane: Lane,
@@ -32,6 +33,7 @@ pub fn Seed.new(design: Design, number: Int) -> Seed {
   quirks = Quirks { length: lean(number, 0), mass: lean(number, 1), balance: lean(number, 2) }
   build = Build(design, quirks)
   Seed {
+    number,
     build,
     motion: Motion.flicked(build, twig(number), 0.5 + 0.3 * lean(number, 3)),
     lane: pick(number, 4, forest.lane_count),
