@@ -8,3 +8,16 @@ main { display: grid; grid-template: minmax(16rem, 1fr) auto / minmax(0, 1fr); h
 .stage { position: relative; }
 .stage canvas { position: absolute; inset: 0; width: 100%; height: 100%; touch-action: none; }
 .stage .alert { position: absolute; inset: 45% auto auto 50%; translate: -50%; }
+
+.dock { display: grid; grid-template-columns: minmax(22rem, 29rem) minmax(11rem, 16rem) minmax(33rem, 48rem); justify-content: center; gap: 1.25rem; padding: 0.25rem 1rem 0.75rem; }
+.swatch { display: inline-block; flex: none; width: 1.1em; height: 0.65em; border-radius: 100% 20%; }
+
+/* On a small screen the forest stays in sight, and the controls scroll under it. */
+@media (width < 70.5rem) {
+  main { grid-template-rows: 50dvh minmax(0, 1fr); }
+  .dock { grid-template-columns: minmax(0, 29rem) minmax(0, 16rem); grid-auto-rows: max-content; overflow-y: auto; }
+}
+
+@media (width < 42rem) {
+  .dock { grid-template-columns: minmax(0, 1fr); }
+}

@@ -1,6 +1,7 @@
 // The page: the forest above, and the controls below it.
 import browser
 import ./exhibit
+import ./views/workbench { Workbench }
 
 view Page() {
   <main class="dark">
@@ -12,5 +13,8 @@ view Page() {
       ></canvas>
       if exhibit.has_gpu == false { <p class="alert" role="alert">"This page needs WebGPU."</p> }
     </section>
+    <div class="dock">
+      <Workbench/>
+    </div>
   </main>
 }

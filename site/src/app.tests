@@ -1,5 +1,6 @@
 import test_tabs { BrowserTab, open_tab }
 import ./rules/entry { Hue }
+import ./rules/flock { Flock }
 import ./rules/game { Game }
 import ./rules/seed { Seed }
 import ./looking { color_at, color_in_lane, game_after, looks_like, open_forest, pass_time }
@@ -33,20 +34,28 @@ test "the mother tree has a brown trunk and a green crown" {
   expect crown.count(leaf => leaf.g > leaf.b + 15 and leaf.g > leaf.r) >= 5
 }
 
-// Nothing hides such a seed, since it's in front of the trees and has no other seed over it.
-fn is_in_plain_view(seed: Seed, game: Game) -> Bool {
-  seed.lane == 19
-    and game.contest.flocks.sum(flock => {
-      flock.seeds.count(
-        other => other.lane >= 16 and (other.motion.at - seed.motion.at).length() < 1.7
+fn neighbors_in(flock: Flock, seed: Seed) -> Int {
+  flock.seeds.count(other => other.lane >= 16 and (other.motion.at - seed.motion.at).length() < 1.7)
+}
+
+// The loneliest few of a flock's seeds that no tree or other design can hide.
+fn in_plain_view(flock: Flock, game: Game) -> List<Seed> {
+  var found = flock.seeds.filter(seed => {
+    seed.lane == 19
+      and game.contest.flocks.all(
+        rival => rival.entry == flock.entry or neighbors_in(rival, seed) == 0
       )
-    }) == 1
+  })
+
+  found.sort_by(seed => neighbors_in(flock, seed))
+  found.truncate(5)
+  found
 }
 
 fn shows_seeds_of(tab: BrowserTab, game: Game) -> Bool {
   game.contest.flocks.all(flock => {
-    loners = flock.seeds.filter(seed => is_in_plain_view(seed, game))
-    not loners.is_empty() and loners.all(seed => {
+    chosen = in_plain_view(flock, game)
+    not chosen.is_empty() and chosen.all(seed => {
       looks_like(color_in_lane(tab, seed.motion.at.x, seed.motion.at.y, seed.lane), flock.entry.hue)
     })
   })

@@ -4,6 +4,8 @@ import gpu
 import graphics
 import ./draw/camera { Camera }
 import ./draw/picture { Picture }
+import ./rules/bench { Slot }
+import ./rules/design { Design, Notch, Share }
 import ./rules/flight { tick_seconds }
 import ./rules/game { Game }
 
@@ -50,3 +52,15 @@ task animate {
     picture.draw(canvas, @game, @camera)
   }
 }
+
+// ## The bench
+
+pub var slot: Slot = 0
+pub live lineup = @game.bench.lineup()
+pub live chosen = @game.bench.entry(@slot)
+
+pub fn choose(wanted: Slot) { @slot = wanted }
+
+pub fn stretch_wing(wing: Share) { @game.reshape(@slot, Design(wing, @chosen.design.balance)) }
+
+pub fn slide_weight(balance: Notch) { @game.reshape(@slot, Design(@chosen.design.wing, balance)) }

@@ -7,7 +7,7 @@ import ./rules/game { Game }
 pub fn open_forest() -> BrowserTab {
   tab = open_blank_tab()
   tab.add_gpu()
-  tab.resize(1120, 540)
+  tab.resize(1140, 780)
   tab.visit("/")
   wait(50ms)
   tab
@@ -20,7 +20,7 @@ pub fn pass_time(tab: BrowserTab, time: Duration) {
   wait(time)
   tab.set_frame_rate(60)
   tab.set_gpu_drawing(true)
-  wait(100ms)
+  wait(50ms)
 }
 
 // The color at a place in meters, while the whole forest is in view. That's 160 meters wide, and

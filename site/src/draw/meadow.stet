@@ -8,10 +8,10 @@ import ../rules/forest
 import ./scene { Scene, project }
 
 const hue_colors = Hue.all.map(hue => srgb(hue.hex))
-const stem_color = srgb(0x3f7a2c)
+const stem_color = srgb(0x2a6428)
 
 // A flower for every fleck would hide the carpet.
-const flowering_share: F32 = 0.11
+const flowering_share: F32 = 0.05
 
 // One of the carpet's counts. `size` eases toward what that count calls for, and is still growing
 // by `growth`.
@@ -63,11 +63,11 @@ fn radius_for(index: u32, counts: [u32]) -> F32 {
   first = index - index % u32(layer_count)
   var total: F32 = 0
   for layer in 0..layer_count { total += F32(counts[first + u32(layer)]) }
-  min(0.33 + 0.06 * log2(total), 0.6) * sqrt(F32(counts[index]) / total)
+  min(0.25 + 0.045 * log2(total), 0.5) * sqrt(F32(counts[index]) / total)
 }
 
 fn height_for(count: u32) -> F32 {
-  if count == 0 { 0 } else { min(1.7 + 0.55 * log2(F32(count)), 4.2) }
+  if count == 0 { 0 } else { min(2.6 + 0.5 * log2(F32(count)), 4.4) }
 }
 
 pub fn Meadow.draw_carpet(self, edit pass: RenderPass, scene: Scene) {

@@ -1,6 +1,6 @@
 // A chart in the soil, with a seam for each design of this round that's thickest under the ground
 // where most of its seeds landed. A reliable design makes one lump, and a lucky one a long thread.
-import shading { sqrt, srgb, vec2, white }
+import shading { Rgb, Vec2, sqrt, srgb, vec2, white }
 import ../rules/flock { Flock }
 import ../rules/forest { columns_per_meter }
 import ./strokes { Stroke }
@@ -8,41 +8,38 @@ import ./strokes { Stroke }
 const first_seam_y: F32 = -11.3
 const seam_spacing: F32 = 2.3
 
-pub fn chart(flocks: [Flock]) -> List<Stroke> {
-  seams = flocks.map(flock => by_meter(flock.landings))
-  peak = seams.flat_map(counts => counts).max() else return []
+// A bar is as tall as it can be once this share of a design's seeds has landed on its meter.
+const full_share: F32 = 0.035
 
-  var bars = List<Stroke>()
-  for row, counts in seams {
-    (y, color) = (first_seam_y - seam_spacing * F32(row), srgb(flocks[row].entry.hue.hex))
-    bars.push(Stroke {
+pub fn chart(flocks: [Flock]) -> List<Stroke> {
+  var marks = List<Stroke>()
+  for row, flock in flocks {
+    (y, color) = (first_seam_y - seam_spacing * F32(row), srgb(flock.entry.hue.hex))
+    marks.push(Stroke {
       from: vec2(0, y),
       to: vec2(F32(forest.width), y),
       radius: 0.04,
-      color: white.with_alpha(0.04),
+      color: white.with_alpha(0.03),
     })
 
-    for meter, count in counts {
+    for meter in 0..forest.width {
+      count = flock.landings[meter * columns_per_meter..(meter + 1) * columns_per_meter].sum()
       if count == 0 { continue }
-
-      // The square root lets a handful of seeds show beside hundreds.
-      (middle, half) =
-        (vec2(F32(meter) + 0.5, y), vec2(0, 0.85 * sqrt(F32(count - 1) / F32(peak)) + 0.01))
-      bars.push(Stroke {
-        from: middle - half,
-        to: middle + half,
-        radius: 0.3,
-        color: color.opaque(),
-      })
+      marks.push(bar(vec2(F32(meter) + 0.5, y), F32(count) / F32(flock.tally.released), color))
     }
   }
 
-  bars
+  marks
 }
 
-fn by_meter(landings: [Int]) -> List<Int> {
-  List.filled_by(
-    forest.width,
-    meter => landings[meter * columns_per_meter..(meter + 1) * columns_per_meter].sum(),
-  )
+// Even a single seed leaves a dot.
+fn bar(middle: Vec2, share: F32, color: Rgb) -> Stroke {
+  fullness = min(share / full_share, 1)
+  half = vec2(0, 0.01 + 0.7 * fullness)
+  Stroke {
+    from: middle - half,
+    to: middle + half,
+    radius: 0.2 + 0.22 * sqrt(fullness),
+    color: color.opaque(),
+  }
 }

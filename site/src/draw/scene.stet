@@ -8,9 +8,9 @@ pub data Light { zenith: Rgb, horizon: Rgb, mist: Rgb, cloud: Rgb, sun: Rgb, sha
 pub Light is vector
 
 pub table light_of(recording: Recording) -> Light {
-  :morning => Light(0x2c6ba3, 0xa9d6d2, 0x3f8583, 0xfff0dc, 0xfff0c0, 0x8fb4cc)
-  :noon    => Light(0x1a5fc4, 0x8ccbf0, 0x3c8a78, 0xffffff, 0xfffbe0, 0x9cc0c8)
-  :evening => Light(0x2b2c63, 0xf09a72, 0x5c4a7c, 0xf2a58e, 0xffbf80, 0x8580b8)
+  :morning => Light(0x1f5c9c, 0x84bcc4, 0x2a6670, 0xfff0dc, 0xfff0c0, 0x8fb4cc)
+  :noon    => Light(0x1458c0, 0x72b8e8, 0x2c7466, 0xffffff, 0xfffbe0, 0x9cc0c8)
+  :evening => Light(0x2b2c63, 0xf09a72, 0x463a6a, 0xf2a58e, 0xffbf80, 0x8580b8)
 }
 
 fn Light.new(zenith: u32, horizon: u32, mist: u32, cloud: u32, sun: u32, shade: u32) -> Light {

@@ -2,7 +2,7 @@
 import gpu
 import graphics { RenderPass }
 import shading {
-  Quad, Rgb, Rgba, Vec2, abs, direction, saturate, sin, smoothstep, sqrt, srgb, vec2, white,
+  Quad, Rgb, Rgba, Vec2, abs, direction, saturate, sin, smoothstep, sqrt, srgb, vec2,
 }
 import ../rules/design { farthest_notch }
 import ../rules/entry { Entry }
@@ -18,7 +18,7 @@ const ripe_per_design = 22
 data Look { color: Rgb, half_length: F32, kernel_at: F32, kernel_radius: F32 }
 
 fn Look.new(entry: Entry) -> Look {
-  half_length = 0.36 + 0.027 * F32(entry.design.wing)
+  half_length = 0.32 + 0.025 * F32(entry.design.wing)
   Look {
     color: srgb(entry.hue.hex),
     half_length,
@@ -118,13 +118,13 @@ fn Sprite.quad(self, look: Look) -> Quad {
 fn Sprite.color_at(self, look: Look, scene: Scene, place: Vec2) -> Rgba {
   // The wing is broadest at the end that's far from the kernel, and its veins fan out from there.
   from_kernel = place - vec2(look.kernel_at, 0)
-  breadth = 0.29 * sqrt(saturate(1 - place.x * place.x)) * (1 - 0.6 * place.x * look.kernel_at)
+  breadth = 0.26 * sqrt(saturate(1 - place.x * place.x)) * (1 - 0.6 * place.x * look.kernel_at)
   wing = scene.cover(max(abs(place.y) - breadth, abs(place.x) - 1) * look.half_length)
   veins = sin(from_kernel.y / (abs(from_kernel.x) + 0.3) * 60) * smoothstep(0.06, 0.02, scene.pixel)
   kernel = scene.cover((from_kernel.length() - look.kernel_radius) * look.half_length)
 
   // A wing flashes as it turns its face to the sun.
-  glint = abs(@heading.normalize_or_zero().dot(direction(0.6))).powi(12)
-  membrane = (look.color * (1 + 0.15 * veins)).mix(white, glint * 0.25)
+  glint = abs(@heading.normalize_or_zero().dot(direction(0.6))).powi(4)
+  membrane = look.color * (0.8 + 0.15 * veins + 0.5 * glint)
   membrane.mix(look.color * 0.4, kernel).with_alpha(max(wing, kernel))
 }

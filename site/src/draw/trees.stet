@@ -62,7 +62,7 @@ fn bough(tree: Tree, tip: Vec2) -> List<Limb> {
 // The colors of a leaf in the shade, and of one in the sun.
 table greens(kind: Kind) -> (u32, u32) {
   :oak   => (0x2c5c38, 0x7fae45)
-  :birch => (0x4c7a3c, 0xa9c255)
+  :birch => (0x447a44, 0x92bc62)
   :pine  => (0x1c4838, 0x4b8a58)
 }
 

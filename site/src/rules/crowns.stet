@@ -27,8 +27,8 @@ const trunks_by_lane = List.filled_by(forest.lane_count, lane => {
 pub fn clumps_of(tree: Tree) -> List<Clump> {
   (height, spread) = (F64(tree.height), F64(tree.spread))
   match tree.kind {
-    :oak => round_crown(tree, spread * 0.85, tree.spread * 3 - 10, 2.7)
-    :birch => round_crown(tree, height * 0.3, tree.height / 2, 1.8)
+    :oak => round_crown(tree, spread * 0.85, tree.spread * 2 - 3, 2.35)
+    :birch => round_crown(tree, height * 0.3, tree.height / 2, 1.6)
     :pine => tiers(tree)
   }
 }

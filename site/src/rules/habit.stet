@@ -11,7 +11,7 @@ pub table Habit | verb: Str {
   drop          | "Drops"
 }
 
-const settling_ticks = 4 * ticks_per_second
+pub const settling_ticks = 4 * ticks_per_second
 const watched_seconds = 8
 
 // `path` has the seed at each tick, and `sink` is in meters a second.

@@ -89,6 +89,6 @@ fn Seed.bounce_off(edit self, tree: Tree, tick: Int) {
   if @knocked_at is not none { return }
 
   @knocked_at = tick
-  @build.length *= 0.5
+  @build = Build { ..@build, length: @build.length * 0.5, balance: 0.0 }
   @motion.spin = side * -9.0
 }

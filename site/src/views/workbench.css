@@ -1,0 +1,4 @@
+.shaping { display: grid; grid-template-columns: minmax(0, 1fr) minmax(5.5rem, 24%); gap: 0.75rem; margin: 0; padding: 0.5rem 0 0; }
+.tools { display: grid; grid-template-columns: auto minmax(0, 1fr) 8.4em; align-items: center; gap: 0.1rem 0.5rem; }
+input { width: 100%; min-height: 1.5rem; margin: 0; --primary: var(--hue); }
+output { font-size: 0.9em; color: var(--muted-foreground); white-space: nowrap; font-variant-numeric: tabular-nums; }

@@ -1,0 +1,39 @@
+import test_tabs { BrowserTab, css, open_tab, role }
+
+with test_tabs
+
+test "each tab has its own design" {
+  tab = open_tab("/")
+  expect tab.texts(role(:tab)) == ["Poppy", "Gold", "Teal", "Violet"]
+  expect tab.texts(css("output")) == ["10 + kernel 10 = 20", "in the middle"]
+  expect tab.texts(css("figcaption > *")) == ["Spins", "sinks 2.8 m/s"]
+  tab.click(role(:tab, "Gold"))
+  expect tab.texts(css("output")) == ["12 + kernel 8 = 20", "7 forward"]
+  expect tab.texts(css("figcaption strong")) == ["Glides"]
+}
+
+test "the sliders reshape just the chosen design, which takes a new color" {
+  tab = open_tab("/")
+  tab.click(role(:tab, "Teal"))
+  tab.type("Wing", "3")
+  tab.type("Weight", "-2")
+  expect tab.texts(css("output")) == ["3 + kernel 17 = 20", "2 back"]
+  expect tab.texts(css("figcaption strong")) == ["Drops"]
+  expect tab.texts(role(:tab)) == ["Poppy", "Gold", "Pink", "Violet"]
+}
+
+// `from` and `to` are in the drawing's units, as `point_at` takes them for an SVG.
+fn drag_on_specimen(tab: BrowserTab, from: F64, to: F64) {
+  tab.point_at(css(".specimen"), from, 0.0)
+  tab.pointer_down()
+  tab.point_at(css(".specimen"), to, 0.0)
+  tab.pointer_up()
+}
+
+test "the kernel can be slid, and a tip can be pulled as far as the budget allows" {
+  tab = open_tab("/")
+  drag_on_specimen(tab, 0.0, 38.0)
+  expect tab.texts(css("output")) == ["10 + kernel 10 = 20", "6 forward"]
+  drag_on_specimen(tab, -88.0, -149.0)
+  expect tab.texts(css("output")) == ["18 + kernel 2 = 20", "6 forward"]
+}
