@@ -1,6 +1,7 @@
 // The page: the forest above, and the controls below it.
 import browser
 import ./exhibit
+import ./views/shaker { Shaker }
 import ./views/workbench { Workbench }
 
 view Page() {
@@ -15,6 +16,7 @@ view Page() {
     </section>
     <div class="dock">
       <Workbench/>
+      <Shaker/>
     </div>
   </main>
 }

@@ -8,6 +8,7 @@ import ./rules/bench { Slot }
 import ./rules/design { Design, Notch, Share }
 import ./rules/flight { tick_seconds }
 import ./rules/game { Game }
+import ./rules/wind { Recording }
 
 pub var game = Game()
 pub var has_gpu: Bool? = none
@@ -64,3 +65,11 @@ pub fn choose(wanted: Slot) { @slot = wanted }
 pub fn stretch_wing(wing: Share) { @game.reshape(@slot, Design(wing, @chosen.design.balance)) }
 
 pub fn slide_weight(balance: Notch) { @game.reshape(@slot, Design(@chosen.design.wing, balance)) }
+
+// ## The tree
+
+pub fn shake() { @game.shake() }
+
+pub fn play(recording: Recording) { @game.play(recording) }
+
+pub fn keep_shaking(is_on: Bool) { @game.keeps_shaking = is_on }
