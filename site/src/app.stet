@@ -1,6 +1,7 @@
 // The page: the forest above, and the controls below it.
 import browser
 import ./exhibit
+import ./views/scoreboard { Scoreboard }
 import ./views/shaker { Shaker }
 import ./views/workbench { Workbench }
 
@@ -17,6 +18,7 @@ view Page() {
     <div class="dock">
       <Workbench/>
       <Shaker/>
+      <Scoreboard/>
     </div>
   </main>
 }

@@ -1,6 +1,6 @@
-import test_tabs { BrowserTab, open_tab }
+import test_tabs { BrowserTab, css, open_tab }
 import ./rules/entry { Hue }
-import ./rules/flock { Flock }
+import ./rules/flock { Flock, reach_of }
 import ./rules/game { Game }
 import ./rules/seed { Seed }
 import ./looking { color_at, color_in_lane, game_after, looks_like, open_forest, pass_time }
@@ -66,8 +66,8 @@ test "each design's seeds are drawn in its color, where the rules have them" {
   tab = open_forest()
   pass_time(tab, 8s)
 
-  // The page drops a tick when a frame is late, so it may be a moment behind the clock.
-  var game = game_after(470)
+  // The page takes a frame or two to start, so its tick is only known roughly.
+  var game = game_after(478)
   while not shows_seeds_of(tab, game) {
     game.step()
     expect game.contest.air.tick < 490
@@ -113,4 +113,50 @@ test "each design's seam in the soil is marked under its landings, and nowhere e
       if later[row].landings[meter * 2..meter * 2 + 2].sum() == 0 { expect not is_marked }
     }
   }
+}
+
+fn ledger_of(game: Game) -> Text {
+  all = game.contest.ledger
+  "All 4000 seeds so far = {all.sunlit} sun + {all.shaded} shade + {all.caught} trees + {all.blown_away} gone + {all.aloft} flying"
+}
+
+fn row_of(flock: Flock) -> List<Text> {
+  (tally, reach) = (flock.tally, reach_of(flock.landings) else panic("some have landed"))
+  counts: List<Int> = [
+    tally.points,
+    tally.sunlit,
+    tally.shaded,
+    tally.caught,
+    tally.blown_away,
+    tally.aloft,
+  ]
+  ["{flock.entry.hue.title}"]
+    + counts.map(count => "{count}")
+    + ["{reach.usual} m", "{reach.farthest} m"]
+}
+
+fn without_commas(tab: BrowserTab, selector: Str) -> List<Text> {
+  tab.texts(css(selector)).map(text => text.replace(",", ""))
+}
+
+test "the scoreboard accounts for every seed, and a tree that's told to rest releases no more" {
+  set_time_limit(10m)
+  tab = open_forest()
+  tab.set_gpu_drawing(false)
+  expect tab.is_visible("This round: 1,000 of each") and tab.count(css(".best")) == 0
+  expect without_commas(tab, "tbody tr > *")[..9]
+    == ["Poppy", "0", "0", "0", "0", "0", "1000", "–", "–"]
+
+  tab.click("Keep shaking")
+  pass_time(tab, 25s)
+  var game = game_after(25 * 60, keeps_shaking: false)
+  while without_commas(tab, ".ledger") != [ledger_of(game)] {
+    game.step()
+    expect game.contest.air.tick < 26 * 60
+  }
+
+  expect game.contest.ledger.blown_away > 0
+  expect without_commas(tab, "tbody tr > *") == game.contest.flocks.flat_map(flock => row_of(flock))
+  best = game.contest.flocks.map(flock => flock.tally.points).max() else 0
+  expect without_commas(tab, ".best") == ["{best}"]
 }

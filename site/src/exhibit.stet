@@ -40,9 +40,9 @@ task animate {
 
     // Ticks are all the same length, so a slow machine shows the same flights. A hidden tab gets no
     // frames, so the gap is limited.
-    unspent = min(unspent + (now - last_frame) / 1000.0, 2.25 * tick_seconds)
+    unspent += min((now - last_frame) / 1000.0, 2.25 * tick_seconds)
     last_frame = now
-    ticks = (unspent / tick_seconds).floor().to_int_clamped(0, 2)
+    ticks = (unspent / tick_seconds).floor().to_int_clamped()
     seconds = F64(ticks) * tick_seconds
     unspent -= seconds
     for _ in 0..ticks { @game.step() }

@@ -46,8 +46,9 @@ pub fn looks_like(color: TestColor, hue: Hue) -> Bool {
 }
 
 // The gusts are recorded, so this is what a page that's left alone has after that long.
-pub fn game_after(ticks: Int) -> Game {
+pub fn game_after(ticks: Int, keeps_shaking: Bool = true) -> Game {
   var game = Game()
+  game.keeps_shaking = keeps_shaking
   for _ in 0..ticks { game.step() }
   game
 }

@@ -1,0 +1,16 @@
+.scoreboard { display: grid; grid-template-columns: minmax(0, 1fr); align-content: space-between; gap: 0.2rem; padding-top: 0.5rem; font-variant-numeric: tabular-nums; }
+header { display: flex; flex-wrap: wrap; align-items: baseline; justify-content: space-between; gap: 0 0.5rem; }
+h2 { margin: 0; font-size: 1.1em; }
+small { color: var(--muted-foreground); font-size: 0.85em; }
+.best { color: var(--primary); }
+.best::before { content: "★ "; }
+
+/* The columns mustn't shift as the numbers grow. */
+.scoreboard :global(table) { width: 100%; min-width: 32rem; table-layout: fixed; font-size: 0.93em; }
+.scoreboard :global(:is(th, td)) { height: 1.65rem; padding: 0 0.2rem; white-space: nowrap; }
+.scoreboard :global(th:nth-child(-n + 2)) { width: 14%; }
+.scoreboard :global(th button) { min-height: 0; padding-block: 0; }
+
+@media (42rem <= width < 70.5rem) {
+  .scoreboard { grid-column: 1 / -1; }
+}

@@ -1,0 +1,99 @@
+// Where every seed of this round has gone, and what each design has scored.
+import fields
+import extra/data_table { column }
+import ../exhibit
+import ../rules/entry { Hue }
+import ../rules/flock { Flock, reach_of }
+
+data Standing {
+  hue: Hue,
+  aloft: Int,
+  sunlit: Int,
+  shaded: Int,
+  caught: Int,
+  blown_away: Int,
+  usual: Int?,
+  farthest: Int?,
+  points: Int,
+}
+
+Standing is fields.Fields
+
+fn Standing.new(copies: Flock) -> Standing {
+  (tally, reach) = (copies.tally, reach_of(copies.landings))
+  Standing {
+    hue: copies.entry.hue,
+    aloft: tally.aloft,
+    sunlit: tally.sunlit,
+    shaded: tally.shaded,
+    caught: tally.caught,
+    blown_away: tally.blown_away,
+    usual: reach?.usual,
+    farthest: reach?.farthest,
+    points: tally.points,
+  }
+}
+
+pub view Scoreboard() {
+  live standings = exhibit.game.contest.flocks.map(copies => Standing(copies))
+  live best = @standings.map(standing => standing.points).max() else 0
+  live columns = [
+    column("hue", "Seed"),
+    column("points", "Points", numeric: true),
+    column("sunlit", "Sun", numeric: true),
+    column("shaded", "Shade", numeric: true),
+    column("caught", "Trees", numeric: true),
+    column("blown_away", "Gone", numeric: true),
+    column("aloft", "Flying", numeric: true),
+    column("usual", "Usual", numeric: true),
+    column("farthest", "Longest", numeric: true),
+  ]
+  live table = data_table.table(@standings, standing => standing.hue.name, @columns)
+
+  <section class="scoreboard">
+    <Heading/>
+    <data_table.Table table={@table} label="This round" cards={false}>
+      view cell(standing, field) {
+        match field {
+          "hue" => {
+            <span class="swatch" style.background-color={standing.hue.css}></span>
+            " {standing.hue.title}"
+          }
+          "points" => <strong class.best={standing.points == @best and @best > 0}>
+            {standing.points.with_commas()}
+          </strong>
+          "usual" => "{in_meters(standing.usual)}"
+          "farthest" => "{in_meters(standing.farthest)}"
+          else => "{@table.cell_text(standing, field)}"
+        }
+      }
+    </data_table.Table>
+    <Ledger/>
+  </section>
+}
+
+fn in_meters(distance: Int?) -> Text { distance.map(meters => "{meters} m") else "–" }
+
+view Heading() {
+  live released = exhibit.game.contest.shakes.size * exhibit.game.contest.seeds_per_shake
+
+  <header>
+    <h2>"This round: {@released.with_commas()} of each"</h2>
+    <small>"In the sun, a seed scores its kernel × the clearing's number."</small>
+  </header>
+}
+
+view Ledger() {
+  live all = exhibit.game.contest.ledger
+  live parts = [
+    (@all.sunlit, "sun"),
+    (@all.shaded, "shade"),
+    (@all.caught, "trees"),
+    (@all.blown_away, "gone"),
+    (@all.aloft, "flying"),
+  ].map(((count, place)) => "{count.with_commas()} {place}")
+
+  <small class="ledger">
+    "All {@all.released.with_commas()} seeds so far = {@parts.join(" + ")}"
+  </small>
+}
