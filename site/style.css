@@ -5,10 +5,6 @@
 body { margin: 0; background: #171311; }
 main { display: grid; grid-template: minmax(16rem, 1fr) auto / minmax(0, 1fr); height: 100dvh; }
 
-.stage { position: relative; }
-.stage canvas { position: absolute; inset: 0; width: 100%; height: 100%; touch-action: none; }
-.stage .alert { position: absolute; inset: 45% auto auto 50%; translate: -50%; }
-
 .dock { display: grid; grid-template-columns: minmax(22rem, 29rem) minmax(11rem, 16rem) minmax(33rem, 48rem); justify-content: center; gap: 1.25rem; padding: 0.25rem 1rem 0.75rem; }
 .swatch { display: inline-block; flex: none; width: 1.1em; height: 0.65em; border-radius: 100% 20%; }
 

@@ -160,3 +160,53 @@ test "the scoreboard accounts for every seed, and a tree that's told to rest rel
   best = game.contest.flocks.map(flock => flock.tally.points).max() else 0
   expect without_commas(tab, ".best") == ["{best}"]
 }
+
+fn tap_at(tab: BrowserTab, x: F64, y: F64) {
+  tab.point_at(css("canvas"), x, y)
+  tab.pointer_down()
+  tab.pointer_up()
+}
+
+test "touching the mother tree shakes it, and touching the sky doesn't" {
+  set_time_limit(5m)
+  tab = open_forest()
+  tab.set_gpu_drawing(false)
+  tap_at(tab, 700.0, 150.0)
+  expect tab.is_visible("This round: 1,000 of each")
+  tap_at(tab, 200.0, 150.0)
+  expect tab.is_visible("This round: 2,000 of each")
+
+  // Another recording starts a round of its own, under its own sky.
+  tab.type("Recorded gusts", "Gusty evening")
+  expect tab.is_visible("This round: 1,000 of each")
+    and tab.has_text(css(".ledger"), "All 12,000 seeds")
+  pass_time(tab, 2s)
+  sky = color_at(tab, 150.0, 50.0)
+  expect sky.r > sky.g
+}
+
+test "following a seed brings the camera close to it, and the signs come back with the forest" {
+  set_time_limit(10m)
+  tab = open_forest()
+  pass_time(tab, 4s)
+  tab.set_gpu_drawing(false)
+  tab.click("Gold")
+  tab.click("Follow a seed")
+  pass_time(tab, 5s)
+
+  // Up close, a wing is many pixels long.
+  row = List.filled_by(
+    120,
+    k => looks_like(tab.color_at(css("canvas"), 300.0 + 5.0 * F64(k), 280.0), :gold),
+  )
+  expect row.chunks(3).any(run => run.all(is_gold => is_gold))
+
+  tab.set_gpu_drawing(false)
+  tab.click("Whole forest")
+  pass_time(tab, 3s)
+  expect not tab.is_visible("Whole forest")
+  expect tab.texts(css(".worth")) == ["×1", "×1", "×3", "×5"]
+  expect tab.texts(css(".ruler"))[..3] == ["20 m", "0 m", "20 m"]
+  zero = tab.bounding_boxes(css(".ruler"))[1]
+  expect (zero.x + zero.width / 2.0 - 1140.0 * 30.0 / 160.0).abs() < 3.0
+}

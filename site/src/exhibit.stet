@@ -2,8 +2,8 @@
 import browser
 import gpu
 import graphics
-import ./draw/camera { Camera }
 import ./draw/picture { Picture }
+import ./lookout
 import ./rules/bench { Slot }
 import ./rules/design { Design, Notch, Share }
 import ./rules/flight { tick_seconds }
@@ -13,7 +13,6 @@ import ./rules/wind { Recording }
 pub var game = Game()
 pub var has_gpu: Bool? = none
 var screen: HTMLCanvasElement? = none
-var camera = Camera {}
 
 pub fn draw_on(canvas: HTMLCanvasElement) { @screen = canvas }
 
@@ -49,8 +48,9 @@ task animate {
     picture.step(@game, seconds)
 
     graphics.resize_to_display(canvas)
-    @camera.aspect = F32(max(canvas.width, 1)) / F32(max(canvas.height, 1))
-    picture.draw(canvas, @game, @camera)
+    aspect = F32(max(canvas.width, 1)) / F32(max(canvas.height, 1))
+    lookout.keep_up(@game.contest, aspect, F32(seconds))
+    picture.draw(canvas, @game, lookout.lens)
   }
 }
 

@@ -1,0 +1,61 @@
+// Where the viewer is looking: wherever they've dragged the picture, or along with one seed.
+import shading { Vec2 }
+import vectors { vec2 }
+import extra/gestures { Motion }
+import ./draw/camera { Camera }
+import ./draw/trails
+import ./rules/contest { Contest }
+import ./rules/entry { Entry }
+import ./rules/flock { Flock }
+
+const following_height: F32 = 20
+
+// `tick` is when the seed was last seen.
+data Quarry { entry: Entry, number: Int, tick: Int }
+
+type Gaze = free | following(Quarry) | returning
+
+pub var lens = Camera {}
+var gaze = Gaze.free
+
+pub live is_close = @lens.size().y < overview(@lens).size().y - 1
+
+fn overview(current: Camera) -> Camera { Camera { height: 9999, aspect: current.aspect } }
+
+// `width` and `height` are the canvas's, in the same pixels as the motion.
+pub fn drag(motion: Motion, width: F64, height: F64) {
+  size = vec2(max(width, 1.0), max(height, 1.0))
+  to = vec2(motion.x, motion.y) / size
+  @lens.drag((to - vec2(motion.dx, motion.dy) / size).to_f32(), to.to_f32(), F32(motion.scale))
+  @gaze = :free
+}
+
+pub fn pull_back() { @gaze = :returning }
+
+// Picks a seed with a ribbon that's high up, so that it has far to go, and near, so that it shows.
+pub fn follow_one_of(copies: Flock, tick: Int) {
+  tracers = copies.seeds.filter(seed => trails.is_tracer(seed))
+  best = tracers.max_by(seed => seed.motion.at.y + F64(seed.lane)) else return
+  @gaze = :following(Quarry { entry: copies.entry, number: best.number, tick })
+}
+
+pub fn keep_up(latest: Contest, aspect: F32, seconds: F32) {
+  @lens.aspect = aspect
+  if @gaze is :following(quarry) {
+    if find(quarry, latest) is some(center) {
+      @lens.approach(Camera { center, height: following_height, aspect }, seconds * 2.5)
+      @gaze = :following(Quarry { ..quarry, tick: latest.air.tick })
+    } else {
+      @gaze = :returning
+    }
+  }
+
+  if @gaze == :returning { @lens.approach(overview(@lens), seconds * 2.5) }
+}
+
+// This is none once the seed has come down, or a new round has rewound the clock.
+fn find(quarry: Quarry, latest: Contest) -> Vec2? {
+  if latest.air.tick < quarry.tick { return none }
+  copies = try latest.flocks.first_where(it => it.entry == quarry.entry)
+  trails.place_of(try copies.seeds.first_where(seed => seed.number == quarry.number))
+}

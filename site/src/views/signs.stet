@@ -1,0 +1,21 @@
+// Words that stay over their places in the picture: what each clearing is worth, and a ruler.
+import shading { vec2 }
+import ../lookout
+import ../rules/forest { mother }
+import ../rules/tally
+
+pub view Signs() {
+  for clearing in forest.clearings key clearing.from {
+    worth = tally.worth(clearing.from * forest.columns_per_meter)
+    <Sign class="worth" x={F32(clearing.from + clearing.to) / 2 - 4} y={6}>"×{worth}"</Sign>
+  }
+  for x in mother.x % 20..forest.width by 20 {
+    <Sign class="ruler" x={F32(x)} y={-20.6}>"{(x - mother.x).abs()} m"</Sign>
+  }
+}
+
+view Sign(x: F32, y: F32, children: view(), ...span) {
+  live uv = lookout.lens.uv_of(vec2(x, y))
+
+  <span style.left="{@uv.x * 100}%" style.top="{@uv.y * 100}%" ...>children()</span>
+}
