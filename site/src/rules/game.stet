@@ -45,8 +45,11 @@ pub fn Game.reshape(edit self, slot: Slot, design: Design) {
 
 pub fn Game.has_new_designs(self) -> Bool { @bench.lineup() != @contest.lineup() }
 
-pub fn Game.can_shake(self) -> Bool {
-  @contest.ledger.aloft <= (most_shakes_aloft - 1) * bench.slot_count * @contest.seeds_per_shake
+pub fn Game.can_shake(self) -> Bool { @has_room_for(1) }
+
+fn Game.has_room_for(self, shakes: Int) -> Bool {
+  @contest.ledger.aloft
+    <= (most_shakes_aloft - shakes) * bench.slot_count * @contest.seeds_per_shake
 }
 
 pub fn Game.shake(edit self) {
@@ -70,6 +73,7 @@ fn Game.begin_round(edit self, recording: Recording) {
 
 pub fn Game.step(edit self) {
   for arrival in @contest.step() {
+    if not @carpet.has_layer_for(arrival.entry) { continue }
     match arrival.ending {
       :landed(spot) => @carpet.paint(arrival.entry, spot)
       :caught(at, lane) => @snags.push(Snag { entry: arrival.entry, at, lane })
@@ -79,9 +83,10 @@ pub fn Game.step(edit self) {
 
   if @snags.size > most_snags { @snags.remove_range(0, @snags.size - most_snags) }
 
-  // Left to itself, the tree goes on with this round, and doesn't take a half-made design.
+  // Left to itself, the tree goes on with this round, and doesn't take a half-made design. It
+  // always leaves room in the air for a child's shake.
   is_due = (@ticks_since_shake() else ticks_between_shakes) >= ticks_between_shakes
-  if @keeps_shaking and is_due and @can_shake() { @contest.shake() }
+  if @keeps_shaking and is_due and @has_room_for(2) { @contest.shake() }
 }
 
 // This is none until the round's first shake.

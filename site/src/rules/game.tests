@@ -67,6 +67,17 @@ test "the air holds three shakes at most" {
   expect game.contest.ledger.released == 60 and not game.can_shake()
 }
 
+test "the tree never fills the air by itself, even with seeds that barely come down" {
+  var game = Game(10)
+  run_for(edit game, 18)
+  for slot in 0..4 { game.reshape(slot, Design(18, slot)) }
+  game.play(:noon)
+  for _ in 0..90 {
+    run_for(edit game, 1)
+    expect game.can_shake()
+  }
+}
+
 type Pause = Int where 0 <= it <= 12
 type Move = shake | reshape(Slot, Share, Notch) | play(Recording) | wait(Pause)
 
