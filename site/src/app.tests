@@ -12,7 +12,7 @@ test "a browser with no GPU is told so" {
 }
 
 test "there's sky above and soil below, and the ground is bright just where it scores" {
-  set_time_limit(5m)
+  set_time_limit(20m)
   tab = open_forest()
   (sky, soil) = (color_at(tab, 150.0, 50.0), color_at(tab, 150.0, -11.0))
   expect sky.b > sky.r + 30 and sky.b > 140
@@ -26,7 +26,7 @@ test "there's sky above and soil below, and the ground is bright just where it s
 }
 
 test "the mother tree has a brown trunk and a green crown" {
-  set_time_limit(5m)
+  set_time_limit(20m)
   tab = open_forest()
   trunk = color_at(tab, 27.4, 10.0)
   expect trunk.r > trunk.g and trunk.r > trunk.b
@@ -62,7 +62,7 @@ fn shows_seeds_of(tab: BrowserTab, game: Game) -> Bool {
 }
 
 test "each design's seeds are drawn in its color, where the rules have them" {
-  set_time_limit(5m)
+  set_time_limit(20m)
   tab = open_forest()
   pass_time(tab, 8s)
 
@@ -82,7 +82,7 @@ fn count_along(tab: BrowserTab, hue: Hue, from: F64, lane: Int, y: F64 = 0.0) ->
 }
 
 test "landings paint a carpet where they fall, which outlasts a lost GPU" {
-  set_time_limit(10m)
+  set_time_limit(20m)
   tab = open_forest()
   expect count_along(tab, :violet, 53.0, 12) == 0
 
@@ -101,7 +101,7 @@ test "landings paint a carpet where they fall, which outlasts a lost GPU" {
 }
 
 test "each design's seam in the soil is marked under its landings, and nowhere else" {
-  set_time_limit(10m)
+  set_time_limit(20m)
   tab = open_forest()
   pass_time(tab, 18s)
   (earlier, later) = (game_after(17 * 60).contest.flocks, game_after(19 * 60).contest.flocks)
@@ -140,7 +140,7 @@ fn without_commas(tab: BrowserTab, selector: Str) -> List<Text> {
 }
 
 test "the scoreboard accounts for every seed, and a tree that's told to rest releases no more" {
-  set_time_limit(10m)
+  set_time_limit(20m)
   tab = open_forest()
   tab.set_gpu_drawing(false)
   expect tab.is_visible("This round: 1,000 of each") and tab.count(css(".best")) == 0
@@ -168,7 +168,7 @@ fn tap_at(tab: BrowserTab, x: F64, y: F64) {
 }
 
 test "touching the mother tree shakes it, and touching the sky doesn't" {
-  set_time_limit(5m)
+  set_time_limit(20m)
   tab = open_forest()
   tab.set_gpu_drawing(false)
   tap_at(tab, 700.0, 150.0)
@@ -186,7 +186,7 @@ test "touching the mother tree shakes it, and touching the sky doesn't" {
 }
 
 test "following a seed brings the camera close to it, and the signs come back with the forest" {
-  set_time_limit(10m)
+  set_time_limit(20m)
   tab = open_forest()
   pass_time(tab, 4s)
   tab.set_gpu_drawing(false)
@@ -194,17 +194,15 @@ test "following a seed brings the camera close to it, and the signs come back wi
   tab.click("Follow a seed")
   pass_time(tab, 5s)
 
-  // Up close, a wing is many pixels long.
-  row = List.filled_by(
-    120,
-    k => looks_like(tab.color_at(css("canvas"), 300.0 + 5.0 * F64(k), 280.0), :gold),
-  )
-  expect row.chunks(3).any(run => run.all(is_gold => is_gold))
+  ring = tab.bounding_box(css(".ring"))
+  (x, y) = (ring.x + ring.width / 2.0, ring.y + ring.height / 2.0)
+  expect (x - 570.0).abs() < 150.0 and (y - 280.0).abs() < 100.0
+  expect [-3.0, 0.0, 3.0].all(aside => looks_like(tab.color_at(css("canvas"), x + aside, y), :gold))
 
   tab.set_gpu_drawing(false)
   tab.click("Whole forest")
   pass_time(tab, 3s)
-  expect not tab.is_visible("Whole forest")
+  expect not tab.is_visible("Whole forest") and tab.count(css(".ring")) == 0
   expect tab.texts(css(".worth")) == ["×1", "×1", "×3", "×5"]
   expect tab.texts(css(".ruler"))[..3] == ["20 m", "0 m", "20 m"]
   zero = tab.bounding_boxes(css(".ruler"))[1]

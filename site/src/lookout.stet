@@ -10,14 +10,15 @@ import ./rules/flock { Flock }
 
 const following_height: F32 = 20
 
-// `tick` is when the seed was last seen.
-data Quarry { entry: Entry, number: Int, tick: Int }
+// The seed was last seen at this `tick` and `place`.
+data Quarry { entry: Entry, number: Int, tick: Int, place: Vec2 }
 
 type Gaze = free | following(Quarry) | returning
 
 pub var lens = Camera {}
 var gaze = Gaze.free
 
+pub live followed: Vec2? = if @gaze is :following(quarry) { quarry.place } else { none }
 pub live is_close = @lens.size().y < overview(@lens).size().y - 1
 
 fn overview(current: Camera) -> Camera { Camera { height: 9999, aspect: current.aspect } }
@@ -36,7 +37,12 @@ pub fn pull_back() { @gaze = :returning }
 pub fn follow_one_of(copies: Flock, tick: Int) {
   tracers = copies.seeds.filter(seed => trails.is_tracer(seed))
   best = tracers.max_by(seed => seed.motion.at.y + F64(seed.lane)) else return
-  @gaze = :following(Quarry { entry: copies.entry, number: best.number, tick })
+  @gaze = :following(Quarry {
+    entry: copies.entry,
+    number: best.number,
+    tick,
+    place: trails.place_of(best),
+  })
 }
 
 pub fn keep_up(latest: Contest, aspect: F32, seconds: F32) {
@@ -44,7 +50,7 @@ pub fn keep_up(latest: Contest, aspect: F32, seconds: F32) {
   if @gaze is :following(quarry) {
     if find(quarry, latest) is some(center) {
       @lens.approach(Camera { center, height: following_height, aspect }, seconds * 2.5)
-      @gaze = :following(Quarry { ..quarry, tick: latest.air.tick })
+      @gaze = :following(Quarry { ..quarry, tick: latest.air.tick, place: center })
     } else {
       @gaze = :returning
     }

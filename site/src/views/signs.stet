@@ -1,4 +1,5 @@
-// Words that stay over their places in the picture: what each clearing is worth, and a ruler.
+// Marks that stay over their places in the picture: what each clearing is worth, a ruler, and a
+// ring round the seed that's being followed.
 import shading { vec2 }
 import ../lookout
 import ../rules/forest { mother }
@@ -12,6 +13,7 @@ pub view Signs() {
   for x in mother.x % 20..forest.width by 20 {
     <Sign class="ruler" x={F32(x)} y={-20.6}>"{(x - mother.x).abs()} m"</Sign>
   }
+  if lookout.followed is some(place) { <Sign class="ring" x={place.x} y={place.y}>""</Sign> }
 }
 
 view Sign(x: F32, y: F32, children: view(), ...span) {
