@@ -1,7 +1,9 @@
 // The carpet's flecks of paint, and the flowers that come up where it lies in the sun.
 import gpu
 import graphics { RenderPass }
-import shading { Quad, Rgb, Rgba, Vec2, abs, cos, log2, random, sin, sqrt, srgb, vec2, white }
+import shading {
+  Quad, Rgb, Rgba, Vec2, abs, cos, log2, random, sin, smoothstep, sqrt, srgb, vec2, white,
+}
 import ../rules/carpet { Carpet, layer_count }
 import ../rules/entry { Hue }
 import ../rules/forest
@@ -67,7 +69,7 @@ fn radius_for(index: u32, counts: [u32]) -> F32 {
 }
 
 fn height_for(count: u32) -> F32 {
-  if count == 0 { 0 } else { min(2.6 + 0.5 * log2(F32(count)), 4.4) }
+  if count == 0 { 0 } else { min(3 + 0.5 * log2(F32(count)), 4.8) }
 }
 
 pub fn Meadow.draw_carpet(self, edit pass: RenderPass, scene: Scene) {
@@ -109,11 +111,12 @@ fn Fleck.bloom_at(self, scene: Scene, place: Vec2) -> Rgba {
   leaves = scene.cover(((on_leaf * vec2(0.35, 1)).length() - 0.05) * @size)
 
   on_head = place - vec2(0, 0.78)
-  petal_length = 0.12 + 0.08 * abs(cos(2.5 * on_head.y.atan2(on_head.x) + @lane))
+  petal_length = 0.14 + 0.08 * abs(cos(2.5 * on_head.y.atan2(on_head.x) + @lane))
   petals = scene.cover((on_head.length() - petal_length) * @size)
   heart = scene.cover((on_head.length() - 0.055) * @size)
-  stem_color
-    .mix(@color, petals)
-    .mix(@color * 0.15, heart)
-    .with_alpha(max(max(stem, leaves), petals))
+
+  // A dark rim and a pale heart set a flower off from a carpet of its own color.
+  rim = smoothstep(-0.045, -0.015, on_head.length() - petal_length)
+  head = (@color * (1 - 0.85 * rim)).mix(white, heart)
+  stem_color.mix(head, petals).with_alpha(max(max(stem, leaves), petals))
 }

@@ -41,5 +41,6 @@ fn bar(middle: Vec2, share: F32, color: Rgb) -> Stroke {
     to: middle + half,
     radius: 0.2 + 0.22 * sqrt(fullness),
     color: color.opaque(),
+    is_rounded: true,
   }
 }

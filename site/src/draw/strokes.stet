@@ -1,10 +1,12 @@
-// Short lines with round ends, from which the charts, the trails and the wind are drawn.
+// Short lines, from which the charts, the trails and the wind are drawn.
 import gpu
 import graphics { RenderPass }
 import shading { Quad, Rgba, Vec2, saturate }
 import ./scene { Scene }
 
-pub data Stroke { from: Vec2, to: Vec2, radius: F32, color: Rgba }
+// Strokes that are laid end to end have flat ends, since round ones would overlap and look like
+// beads.
+pub data Stroke { from: Vec2, to: Vec2, radius: F32, color: Rgba, is_rounded: Bool = false }
 
 pub fn draw(edit pass: RenderPass, scene: Scene, strokes: [Stroke]) {
   pass.draw_quads(
@@ -20,6 +22,7 @@ pub fn draw(edit pass: RenderPass, scene: Scene, strokes: [Stroke]) {
 
 fn Stroke.distance_to(self, at: Vec2) -> F32 {
   span = @to - @from
-  along = saturate((at - @from).dot(span) / max(span.length_squared(), 1e-6))
-  (at - @from - span * along).length() - @radius
+  along = (at - @from).dot(span) / max(span.length_squared(), 1e-6)
+  if not (@is_rounded or 0 <= along < 1) { return 99 }
+  (at - @from - span * saturate(along)).length() - @radius
 }

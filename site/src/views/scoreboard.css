@@ -9,7 +9,11 @@ small { color: var(--muted-foreground); font-size: 0.85em; }
 .scoreboard :global(table) { width: 100%; min-width: 32rem; table-layout: fixed; font-size: 0.93em; }
 .scoreboard :global(:is(th, td)) { height: 1.65rem; padding: 0 0.2rem; white-space: nowrap; }
 .scoreboard :global(th:nth-child(-n + 2)) { width: 14%; }
-.scoreboard :global(th button) { min-height: 0; padding-block: 0; }
+.scoreboard :global(th button) { min-height: 0; padding-block: 0; gap: 0; }
+
+/* There's no room for an arrow, so the column that's sorted is underlined. */
+.scoreboard :global(th button svg) { display: none; }
+.scoreboard :global(th[aria-sort$="scending"] button) { text-decoration: underline; }
 
 @media (42rem <= width < 70.5rem) {
   .scoreboard { grid-column: 1 / -1; }

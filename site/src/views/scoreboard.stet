@@ -64,7 +64,11 @@ pub view Scoreboard() {
           </strong>
           "usual" => "{in_meters(standing.usual)}"
           "farthest" => "{in_meters(standing.farthest)}"
-          else => "{@table.cell_text(standing, field)}"
+          "sunlit" => "{standing.sunlit.with_commas()}"
+          "shaded" => "{standing.shaded.with_commas()}"
+          "caught" => "{standing.caught.with_commas()}"
+          "blown_away" => "{standing.blown_away.with_commas()}"
+          else => "{standing.aloft.with_commas()}"
         }
       }
     </data_table.Table>
