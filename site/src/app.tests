@@ -1,4 +1,7 @@
 import test_tabs { BrowserTab, css, open_tab }
+import ./draw/strokes { Stroke }
+import ./draw/trails { Trails }
+import ./draw/wisps
 import ./rules/entry { Hue }
 import ./rules/flock { Flock, reach_of }
 import ./rules/game { Game }
@@ -207,4 +210,49 @@ test "following a seed brings the camera close to it, and the signs come back wi
   expect tab.texts(css(".ruler"))[..3] == ["20 m", "0 m", "20 m"]
   zero = tab.bounding_boxes(css(".ruler"))[1]
   expect (zero.x + zero.width / 2.0 - 1140.0 * 30.0 / 160.0).abs() < 3.0
+}
+
+// Whether there's a line at the stroke's middle that has more red in it than the air around it.
+fn shows_line(tab: BrowserTab, stroke: Stroke) -> Bool {
+  middle = stroke.from.mix(stroke.to, 0.5).to_f64()
+  aside = (stroke.to - stroke.from).perpendicular().normalize_or_zero().to_f64() * 0.5
+  reds = [middle - aside, middle, middle + aside].map(at => color_at(tab, at.x, at.y).r)
+  reds[1] > max(reds[0], reds[2]) + 8
+}
+
+test "wisps show the wind in the open sky" {
+  set_time_limit(20m)
+  tab = open_forest()
+  var high = wisps.streaks(game_after(2).contest.air, 2.0 / 60.0)
+    .filter(stroke => { 50 < stroke.from.x < 155 and 29 < stroke.from.y < 52 })
+  high.sort_by(stroke => -stroke.color.a)
+
+  // A wisp can't be seen in front of a cloud.
+  expect high[..12].count(stroke => shows_line(tab, stroke)) >= 8
+}
+
+test "ribbons trail the gliders, caught seeds stay in the leaves, and more ripen on the tree" {
+  set_time_limit(20m)
+  tab = open_forest()
+  pass_time(tab, 13s)
+  var game = Game(), trails = Trails()
+  for _ in 0..13 * 60 {
+    game.step()
+    trails.follow(game.contest)
+  }
+
+  // Passing seeds and leaves hide some of each, so half of them will do.
+  gold = trails.ribbons.filter(it => it.color.r > 0.9 and it.color.g > 0.5 and 86 < it.from.x < 100)
+  expect gold.size > 10 and gold.count(stroke => shows_line(tab, stroke)) > gold.size / 2
+
+  snags = game.snags.filter(snag => snag.lane > 16)
+  expect snags.size > 10
+    and snags.size / 2 < snags.count(snag => {
+      looks_like(color_in_lane(tab, snag.at.x, snag.at.y, snag.lane), snag.entry.hue)
+    })
+
+  for slot, entry in game.bench.lineup() {
+    twigs = List.filled_by(10, k => seed.twig(slot * 22 + k))
+    expect twigs.count(at => looks_like(color_in_lane(tab, at.x, at.y, 3), entry.hue)) > 5
+  }
 }
