@@ -152,7 +152,7 @@ test "the scoreboard accounts for every seed, and a tree that's told to rest rel
 
   tab.click("Keep shaking")
   pass_time(tab, 25s)
-  var game = game_after(25 * 60, keeps_shaking: false)
+  var game = game_after(24 * 60 + 45, keeps_shaking: false)
   while without_commas(tab, ".ledger") != [ledger_of(game)] {
     game.step()
     expect game.contest.air.tick < 26 * 60

@@ -4,13 +4,14 @@ import gpu
 import graphics
 import ./draw/picture { Picture }
 import ./lookout
+import ./report { Report }
 import ./rules/bench { Slot }
 import ./rules/design { Design, Notch, Share }
 import ./rules/flight { tick_seconds }
 import ./rules/game { Game }
 import ./rules/wind { Recording }
 
-pub var game = Game()
+var game = Game()
 pub var has_gpu: Bool? = none
 var screen: HTMLCanvasElement? = none
 
@@ -49,27 +50,56 @@ task animate {
 
     graphics.resize_to_display(canvas)
     aspect = F32(max(canvas.width, 1)) / F32(max(canvas.height, 1))
-    lookout.keep_up(@game.contest, aspect, F32(seconds))
+    lookout.keep_up(lookout.sighting(@game.contest), aspect, F32(seconds))
     picture.draw(canvas, @game, lookout.lens)
   }
 }
 
-// ## The bench
+// ## The controls
 
+pub var summary = Report(@game)
 pub var slot: Slot = 0
-pub live lineup = @game.bench.lineup()
-pub live chosen = @game.bench.entry(@slot)
+pub live lineup = @summary.lineup
+pub live chosen = @lineup[@slot]
+
+fn publish() { @summary = Report(@game) }
+
+// Figures that changed on every frame would be too quick to read.
+task publish_often {
+  run while @has_gpu == true
+
+  loop {
+    await sleep(125ms)
+    publish()
+  }
+}
 
 pub fn choose(wanted: Slot) { @slot = wanted }
 
-pub fn stretch_wing(wing: Share) { @game.reshape(@slot, Design(wing, @chosen.design.balance)) }
+pub fn stretch_wing(wing: Share) { reshape(Design(wing, @chosen.design.balance)) }
 
-pub fn slide_weight(balance: Notch) { @game.reshape(@slot, Design(@chosen.design.wing, balance)) }
+pub fn slide_weight(balance: Notch) { reshape(Design(@chosen.design.wing, balance)) }
 
-// ## The tree
+fn reshape(shape: Design) {
+  @game.reshape(@slot, shape)
+  publish()
+}
 
-pub fn shake() { @game.shake() }
+pub fn shake() {
+  @game.shake()
+  publish()
+}
 
-pub fn play(recording: Recording) { @game.play(recording) }
+pub fn play(recording: Recording) {
+  @game.play(recording)
+  publish()
+}
 
-pub fn keep_shaking(is_on: Bool) { @game.keeps_shaking = is_on }
+pub fn keep_shaking(is_on: Bool) {
+  @game.keeps_shaking = is_on
+  publish()
+}
+
+pub fn follow_a_seed() {
+  lookout.follow_one_of(@game.contest.flocks[@slot], @game.contest.air.tick)
+}

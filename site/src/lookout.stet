@@ -11,7 +11,7 @@ import ./rules/flock { Flock }
 const following_height: F32 = 20
 
 // The seed was last seen at this `tick` and `place`.
-data Quarry { entry: Entry, number: Int, tick: Int, place: Vec2 }
+pub data Quarry { entry: Entry, number: Int, tick: Int, place: Vec2 }
 
 type Gaze = free | following(Quarry) | returning
 
@@ -45,23 +45,24 @@ pub fn follow_one_of(copies: Flock, tick: Int) {
   })
 }
 
-pub fn keep_up(latest: Contest, aspect: F32, seconds: F32) {
-  @lens.aspect = aspect
-  if @gaze is :following(quarry) {
-    if find(quarry, latest) is some(center) {
-      @lens.approach(Camera { center, height: following_height, aspect }, seconds * 2.5)
-      @gaze = :following(Quarry { ..quarry, tick: latest.air.tick, place: center })
-    } else {
-      @gaze = :returning
-    }
-  }
-
-  if @gaze == :returning { @lens.approach(overview(@lens), seconds * 2.5) }
-}
-
-// This is none once the seed has come down, or a new round has rewound the clock.
-fn find(quarry: Quarry, latest: Contest) -> Vec2? {
+// Finds the seed that's being followed, unless it has come down or a new round has rewound the
+// clock. This is apart from `keep_up`, since a function that changes a var would get a copy of
+// every seed.
+pub fn sighting(latest: Contest) -> Quarry? {
+  :following(quarry) = @gaze else return none
   if latest.air.tick < quarry.tick { return none }
   copies = try latest.flocks.first_where(it => it.entry == quarry.entry)
-  trails.place_of(try copies.seeds.first_where(seed => seed.number == quarry.number))
+  place = trails.place_of(try copies.seeds.first_where(seed => seed.number == quarry.number))
+  Quarry { ..quarry, tick: latest.air.tick, place }
+}
+
+pub fn keep_up(seen: Quarry?, aspect: F32, seconds: F32) {
+  @lens.aspect = aspect
+  if seen is some(quarry) {
+    @gaze = :following(quarry)
+    @lens.approach(Camera { center: quarry.place, height: following_height, aspect }, seconds * 2.5)
+  } else if @gaze != :free {
+    @gaze = :returning
+    @lens.approach(overview(@lens), seconds * 2.5)
+  }
 }

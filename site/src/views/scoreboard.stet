@@ -2,8 +2,8 @@
 import fields
 import extra/data_table { column }
 import ../exhibit
+import ../report { Progress }
 import ../rules/entry { Hue }
-import ../rules/flock { Flock, reach_of }
 
 data Standing {
   hue: Hue,
@@ -19,10 +19,10 @@ data Standing {
 
 Standing is fields.Fields
 
-fn Standing.new(copies: Flock) -> Standing {
-  (tally, reach) = (copies.tally, reach_of(copies.landings))
+fn Standing.new(progress: Progress) -> Standing {
+  (tally, reach) = (progress.tally, progress.reach)
   Standing {
-    hue: copies.entry.hue,
+    hue: progress.hue,
     aloft: tally.aloft,
     sunlit: tally.sunlit,
     shaded: tally.shaded,
@@ -35,7 +35,7 @@ fn Standing.new(copies: Flock) -> Standing {
 }
 
 pub view Scoreboard() {
-  live standings = exhibit.game.contest.flocks.map(copies => Standing(copies))
+  live standings = exhibit.summary.round.map(progress => Standing(progress))
   live best = @standings.map(standing => standing.points).max() else 0
   live columns = [
     column("hue", "Seed"),
@@ -79,7 +79,7 @@ pub view Scoreboard() {
 fn in_meters(distance: Int?) -> Text { distance.map(meters => "{meters} m") else "–" }
 
 view Heading() {
-  live released = exhibit.game.contest.shakes.size * exhibit.game.contest.seeds_per_shake
+  live released = exhibit.summary.round[0].tally.released
 
   <header>
     <h2>"This round: {@released.with_commas()} of each"</h2>
@@ -88,7 +88,7 @@ view Heading() {
 }
 
 view Ledger() {
-  live all = exhibit.game.contest.ledger
+  live all = exhibit.summary.ledger
   live parts = [
     (@all.sunlit, "sun"),
     (@all.shaded, "shade"),

@@ -1,18 +1,17 @@
 // The button that shakes the tree, and the recording that the seeds will fly in.
 import icons { Icon }
 import ../exhibit
-import ../rules/flight { ticks_per_second }
 import ../rules/wind { Recording }
 
 pub view Shaker() {
-  live recording = exhibit.game.contest.air.recording
-  live can_shake = exhibit.game.can_shake()
+  live recording = exhibit.summary.recording
+  live can_shake = exhibit.summary.can_shake
 
   <section class="shaker" aria-label="Release the seeds">
     <button class="primary" disabled={not @can_shake} on.click={exhibit.shake()}>
       <Icon name={icons.tree_deciduous}/>"Shake the tree"
     </button>
-    <small role="status">{hint(@can_shake, exhibit.game.has_new_designs())}</small>
+    <small role="status">{hint(@can_shake, exhibit.summary.has_new_designs)}</small>
     <select aria-label="Recorded gusts" value={@recording} on.change={exhibit.play(value)}>
       for choice in Recording.all {
         <option value={choice.name}>{choice.title}</option>
@@ -23,7 +22,7 @@ pub view Shaker() {
       <input
         type="checkbox"
         role="switch"
-        checked={exhibit.game.keeps_shaking}
+        checked={exhibit.summary.keeps_shaking}
         on.change={exhibit.keep_shaking(checked)}
       />
       "Keep shaking"
@@ -39,7 +38,7 @@ table hint(can_shake: Bool, has_new_designs: Bool) -> Str {
 
 // There's a bar for each second of the recording, and the one that's playing is lit.
 view Tape(recording: Recording) {
-  live playing = exhibit.game.contest.air.tick / ticks_per_second % recording.tape.size
+  live playing = exhibit.summary.seconds_played % recording.tape.size
 
   <div class="tape" role="img" aria-label="The wind's speed, second by second">
     for second, digit in recording.tape.bytes key second {

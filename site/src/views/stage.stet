@@ -3,7 +3,6 @@ import browser
 import icons { Icon }
 import shading { vec2 }
 import extra/gestures
-import ../draw/trails
 import ../exhibit
 import ../lookout
 import ../rules/forest { mother }
@@ -52,20 +51,13 @@ pub view Stage() {
 }
 
 view Buttons() {
-  live can_follow =
-    exhibit.game.contest.flocks[exhibit.slot].seeds.any(seed => trails.is_tracer(seed))
+  live can_follow = exhibit.summary.round[exhibit.slot].can_follow
 
   <div class="buttons">
     if lookout.is_close {
       <button on.click={lookout.pull_back()}><Icon name={icons.trees}/>"Whole forest"</button>
     }
-    <button
-      disabled={not @can_follow}
-      on.click={lookout.follow_one_of(
-        exhibit.game.contest.flocks[exhibit.slot],
-        exhibit.game.contest.air.tick,
-      )}
-    >
+    <button disabled={not @can_follow} on.click={exhibit.follow_a_seed()}>
       <Icon name={icons.binoculars}/>"Follow a seed"
     </button>
   </div>

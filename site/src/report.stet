@@ -1,0 +1,41 @@
+// The little that the controls show of a game. Views that read the game itself would be worked out
+// again on every frame.
+import ./draw/trails
+import ./rules/entry { Entry, Hue }
+import ./rules/flight { ticks_per_second }
+import ./rules/flock { Reach, reach_of }
+import ./rules/game { Game }
+import ./rules/tally { Tally }
+import ./rules/wind { Recording }
+
+pub data Progress { hue: Hue, tally: Tally, reach: Reach?, can_follow: Bool }
+
+// `lineup` is what's on the bench, and `round` is how the designs that last flew are doing.
+pub data Report {
+  lineup: List<Entry>,
+  round: List<Progress>,
+  ledger: Tally,
+  recording: Recording,
+  seconds_played: Int,
+  can_shake: Bool,
+  has_new_designs: Bool,
+  keeps_shaking: Bool,
+}
+
+pub fn Report.new(game: Game) -> Report {
+  Report {
+    lineup: game.bench.lineup(),
+    round: game.contest.flocks.map(copies => Progress {
+      hue: copies.entry.hue,
+      tally: copies.tally,
+      reach: reach_of(copies.landings),
+      can_follow: copies.seeds.any(seed => trails.is_tracer(seed)),
+    }),
+    ledger: game.contest.ledger,
+    recording: game.contest.air.recording,
+    seconds_played: game.contest.air.tick / ticks_per_second,
+    can_shake: game.can_shake(),
+    has_new_designs: game.has_new_designs(),
+    keeps_shaking: game.keeps_shaking,
+  }
+}
