@@ -94,9 +94,10 @@ test "landings paint a carpet where they fall, which outlasts a lost GPU" {
   expect count_along(tab, :violet, 53.0, 12) > 10
   expect count_along(tab, :violet, 95.0, 12) == 0
 
-  // Only flowers stand above the back of the clearing, and none stand in the shade.
-  expect count_along(tab, :violet, 53.0, 0, y: 1.0) > 0
-  expect count_along(tab, :violet, 41.0, 0, y: 1.0) == 0
+  // Only flowers stand above the back of the clearing, and none stand in the shade. Both
+  // stretches are clear of the birch, whose caught seeds would pass for flowers.
+  expect [1.0, 1.5, 2.0].sum(y => count_along(tab, :violet, 56.5, 0, y: y)) > 2
+  expect [1.0, 1.5, 2.0].sum(y => count_along(tab, :violet, 35.0, 0, y: y)) == 0
 
   tab.lose_gpu(missing_for: 1s)
   pass_time(tab, 4s)
