@@ -11,6 +11,8 @@ import ./wind { Air }
 // A shake works the seeds loose over this many ticks.
 pub const shaking_ticks = 150
 
+const dry_ticks = 45 * flight.ticks_per_second
+
 const mother_crown = crowns.clumps_of(forest.mother)
 
 pub type Ending = landed(Spot) | caught(at: Vector, lane: Lane) | blown_away
@@ -24,6 +26,7 @@ pub data Seed {
   lane: Lane,
   clinging: Int = 0,
   slip: Int = 0,
+  ticks_flown: Int = 0,
   knocked_at: Int? = none,
 }
 
@@ -68,6 +71,8 @@ pub fn Seed.step(edit self, air: Air) -> Ending? {
     return none
   }
 
+  @ticks_flown += 1
+  if @ticks_flown > dry_ticks { @soak() }
   @motion = @motion.after_tick(@build, air.at(@motion.at))
   if crowns.trunk_at(@motion.at, @lane) is some(tree) { @bounce_off(tree, air.tick) }
 
@@ -79,6 +84,13 @@ pub fn Seed.step(edit self, air: Air) -> Ending? {
   }
 
   none
+}
+
+// A seed that glides into the wind could hover over a warm clearing for minutes. So on a long
+// flight a seed grows damp, and its weight doubles about every 20 seconds.
+fn Seed.soak(edit self) {
+  gain = 1.0006
+  @build = Build { ..@build, mass: @build.mass * gain, inertia: @build.inertia * gain }
 }
 
 // The first knock snaps off half of the wing, so the seed tumbles down near the tree's foot.

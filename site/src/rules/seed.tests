@@ -29,6 +29,11 @@ test "every journey ends" (
   expect finish(edit seed, recording, start) is not none
 }
 
+test "a glider that faces the wind doesn't hover in warm air for ever" {
+  var seed = Seed(Design(17, -7), 9)
+  expect finish(edit seed, :noon) is not none
+}
+
 test "copies differ, but only slightly" (number: u32) {
   (plain, seed) = (Build(Design(10, 3)), Seed(Design(10, 3), number))
   expect seed.build != Seed(Design(10, 3), Int(number) + 1).build
