@@ -8,10 +8,12 @@ pub const layer_count = Hue.all.size
 pub const fleck_count = lane_count * column_count * layer_count
 
 // `owners` has the design that each layer belongs to.
-pub type Carpet { pub readonly counts: List<u32>, owners: List<Design?> }
+pub type Carpet { pub readonly counts: List<u32>, pub readonly owners: List<Design?> }
   claim @counts.size == fleck_count and @owners.size == layer_count
 
 pub fn Carpet.new() -> Carpet {
+  claim every count in result.counts { count == 0 }
+
   Carpet { counts: List.filled(fleck_count, 0), owners: List.filled(layer_count, none) }
 }
 
@@ -34,6 +36,10 @@ pub fn Carpet.has_layer_for(self, entry: Entry) -> Bool { @owners[Int(entry.hue)
 // so that a color never stands for two designs.
 pub fn Carpet.assign(edit self, entry: Entry) {
   claim @has_layer_for(entry)
+  claim every other: Entry {
+    if other.hue != entry.hue { @has_layer_for(other) == old @has_layer_for(other) }
+  }
+
   claim every index in 0..fleck_count {
     is_raked = index % layer_count == Int(entry.hue) and not old @has_layer_for(entry)
     @counts[index] == (if is_raked { 0 } else { (old @counts)[index] })
@@ -48,6 +54,7 @@ pub fn Carpet.assign(edit self, entry: Entry) {
 
 // A seed leaves no paint if its color was given to another design while it flew.
 pub fn Carpet.paint(edit self, entry: Entry, spot: Spot) {
+  claim @owners == old @owners
   claim every index in 0..fleck_count {
     is_painted = index == index_of(spot, entry.hue) and @has_layer_for(entry)
     @counts[index] == (old @counts)[index] + (if is_painted { 1 } else { 0 })

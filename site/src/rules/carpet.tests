@@ -17,3 +17,16 @@ test "paint lasts until its own color is given to another design" {
   carpet.paint(glider, spot)
   expect count(carpet, :gold) == 0 and count(carpet, :teal) == 1
 }
+
+test "giving out one color leaves the other seven painting" {
+  entries = Hue.all.map(hue => Entry { ..glider, hue })
+  var carpet = Carpet()
+  for entry in entries { carpet.assign(entry) }
+
+  taken = each(Hue.all)
+  carpet.assign(Entry { ..spinner, hue: taken })
+  for entry in entries { carpet.paint(entry, spot) }
+  for hue in Hue.all {
+    expect count(carpet, hue) == (if hue == taken { 0 } else { 1 })
+  }
+}
