@@ -63,6 +63,39 @@ fn pick(number: Int, draw: Int, choices: Int) -> Int {
 
 // Moves the seed on by one tick, and says how its journey ended if it has.
 pub fn Seed.step(edit self, air: Air) -> Ending? {
+  claim @number == old @number and @lane == old @lane
+
+  // Time on the twig isn't time in the air, and no journey ends there.
+  claim if old @clinging > 0 {
+    result is none and @ticks_flown == old @ticks_flown
+  } else {
+    @ticks_flown == old @ticks_flown + 1
+  }
+
+  // A seed keeps its weight for 45 seconds, and then takes up water at every tick.
+  claim if @ticks_flown <= 45 * 60 { identical(@build.mass, old @build.mass) }
+  claim if old @clinging <= 0 and old @ticks_flown >= 45 * 60 { Seed.soak called }
+
+  // Only the first knock costs any wing.
+  claim if old @knocked_at is none and @knocked_at is not none {
+    identical(@build.length, old @build.length * 0.5)
+  } else {
+    identical(@build.length, old @build.length) and @knocked_at == old @knocked_at
+  }
+
+  // The ending is true to where the seed is, and no seed flies on under the ground or off the edge.
+  claim match result {
+    some(:landed(spot)) =>
+      @motion.at.y <= 0.0 and @column_below() == spot.column and spot.lane == @lane
+    some(:caught(at, lane)) =>
+      identical(at, @motion.at) and lane == @lane and crowns.is_in_leaves(at, lane)
+    some(:blown_away) => @column_below() is none
+    none => old @clinging > 0 or (@column_below() is not none and not @motion.at.y <= 0.0)
+  }
+
+  // It feels no wind but the one that it's given.
+  claim before Air.at(felt, _) { felt == air }
+
   if @clinging > 0 {
     @clinging -= 1
 
@@ -85,6 +118,8 @@ pub fn Seed.step(edit self, air: Air) -> Ending? {
 
   none
 }
+
+spec fn Seed.column_below(self) -> forest.Column? { forest.column_at(@motion.at.x) }
 
 // A seed that glides into the wind could hover over a warm clearing for minutes. So on a long
 // flight a seed grows damp, and its weight doubles about every 20 seconds.

@@ -73,3 +73,54 @@ test "a seed that leaves the forest has blown away" {
   var seed = glider_at(158.0, 30.0, 0)
   expect finish(edit seed) == :blown_away
 }
+
+// Flies a seed high above the trees, and puts it back after each tick.
+fn hold_aloft(edit seed: Seed, ticks: Int) {
+  for tick in 0..ticks {
+    seed.motion.at = vec2(80.0, 70.0)
+    expect seed.step(Air { recording: :morning, tick }) is none
+  }
+}
+
+test "a seed is dry for 45 seconds after it lets go, and then doubles its weight in about 20" {
+  var seed = Seed(Design(13, 6), 0)
+  dry = seed.build
+  hold_aloft(edit seed, seed.clinging + 45 * 60)
+  expect seed.build == dry
+  hold_aloft(edit seed, 1)
+  expect seed.build.mass > dry.mass
+  hold_aloft(edit seed, 20 * 60)
+  expect 1.9 < seed.build.mass / dry.mass < 2.1
+}
+
+test "the first knock on a trunk takes half of the wing, and later ones take no more" {
+  var seed = glider_at(111.0, 5.0, 16)
+  whole = seed.build.length
+  for tick in 7..10 {
+    seed.motion.at = vec2(111.0, 5.0)
+    expect seed.step(Air { recording: :morning, tick }) is none
+    expect seed.knocked_at == 7 and seed.build.length == whole / 2.0
+  }
+}
+
+// A flight whose sums blew up would have no place, and would be counted as blown away.
+test "no design's flight breaks down: each ends in the forest or just past its edge" {
+  recording = each(Recording.all)
+  wing = each(2..=18)
+  for balance in -10..=10 {
+    var seed = Seed(Design(wing, balance), wing * 21 + balance)
+    expect finish(edit seed, recording) is not none
+    expect -0.5 < seed.motion.at.x < 160.5 and -0.5 < seed.motion.at.y < 70.0
+  }
+}
+
+fn height_after_two_seconds(x: F64) -> F64 {
+  build = Build(Design(13, 3))
+  var seed = Seed { build, motion: Motion.flicked(build, vec2(x, 33.0), 0.5), lane: 0 }
+  for tick in 0..2 * 60 { expect seed.step(Air { recording: :noon, tick }) is none }
+  seed.motion.at.y
+}
+
+test "a seed rides the warm air above a clearing" {
+  expect height_after_two_seconds(101.0) > height_after_two_seconds(76.0) + 3.0
+}
