@@ -29,5 +29,10 @@ pub proof fn nothing_is_free(one: Design, other: Design) {
   claim if one.wing > other.wing { one.kernel < other.kernel }
 }
 
+// The numbers are written out, so that a slip in a constant can't take the claims along with it.
+pub proof fn shares_twenty(design: Design) {
+  claim design.wing + design.kernel == 20 and design.wing >= 2 and design.kernel >= 2
+}
+
 expect Design(13, -4).kernel == 7
 expect Share.of(19) is none and Share.of(1) is none

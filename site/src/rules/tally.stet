@@ -5,6 +5,9 @@ import ./seed { Ending }
 
 // A seedling does better far from its mother, so distant sunlight multiplies the score.
 pub fn worth(column: Column) -> Int {
+  spec away = (column / forest.columns_per_meter - forest.mother.x).abs()
+  claim result == (if away >= 100 { 5 } else if away >= 50 { 3 } else { 1 })
+
   match forest.meters_from_mother(column) {
     0..=49 => 1
     50..=99 => 3
@@ -44,11 +47,16 @@ pub type Tally {
   claim @released == @aloft + @sunlit + @shaded + @caught + @blown_away
   claim @points >= @sunlit and (@sunlit > 0 or @points == 0)
 
-pub fn Tally.new() -> Tally { Tally {} }
+pub fn Tally.new() -> Tally {
+  claim result.released == 0 and result.points == 0
+
+  Tally {}
+}
 
 pub fn Tally.release(edit self, count: Size) {
   claim @released == old @released + count and @aloft == old @aloft + count
-  claim @points == old @points
+  claim @points == old @points and @sunlit == old @sunlit and @shaded == old @shaded
+  claim @caught == old @caught and @blown_away == old @blown_away
 
   @released += count
   @aloft += count
