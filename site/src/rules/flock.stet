@@ -19,6 +19,12 @@ pub type Flock {
   // So are the ones that it says have landed.
   claim @landings.size == forest.column_count and @landings.sum() == @tally.sunlit + @tally.shaded
 
+  // No copy is in the air twice over.
+  claim every later, seed in @seeds {
+    seed.number < @tally.released
+      and every earlier in 0..later { @seeds[earlier].number != seed.number }
+  }
+
 pub fn Flock.new(entry: Entry) -> Flock {
   Flock { entry, landings: List.filled(forest.column_count, 0) }
 }
@@ -27,6 +33,11 @@ pub fn Flock.new(entry: Entry) -> Flock {
 pub fn Flock.release(edit self, count: Size, tick: Int) {
   claim @entry == old @entry and @shaken_at == old @shaken_at + [tick]
   claim @tally.released == old @tally.released + count
+  claim @tally.points == old @tally.points and @landings == old @landings
+  claim identical(@seeds[..old @seeds.size], old @seeds)
+  claim every k in 0..count {
+    identical(@seeds[old @seeds.size + k], Seed(@entry.design, old @tally.released + k))
+  }
 
   (design, first) = (@entry.design, @tally.released)
   @seeds.append(List.filled_by(count, k => Seed(design, first + k)))
@@ -42,8 +53,22 @@ pub fn Flock.step(edit self, air: Air) -> List<Ending> {
   claim @tally.points
     == old @tally.points + result.sum(it => tally.points_for(it, @entry.design.kernel))
 
+  // Each seed is moved just once, through this air, and ends only as its own flight does.
+  claim identical(result, endings_of(old @seeds, air))
+  claim every seed in @seeds { flew_on_from(old @seeds, air, seed) }
+
+  claim every column, count in @landings {
+    count
+      == (old @landings)[column] + result.count(it => it is :landed(spot) and spot.column == column)
+  }
+
   var endings = List<Ending>()
   for index in reverse 0..@seeds.size {
+    invariant index <= @seeds.size
+    invariant every at in 0..index { identical(@seeds[at], (old @seeds)[at]) }
+    invariant identical(endings, endings_of((old @seeds)[index..], air))
+    invariant every at in index..@seeds.size { flew_on_from(old @seeds, air, @seeds[at]) }
+
     ending = @seeds[index].step(air) else continue
     _ = @seeds.swap_remove(index)
     @tally.settle(ending, @entry.design.kernel)
@@ -52,6 +77,25 @@ pub fn Flock.step(edit self, air: Air) -> List<Ending> {
   }
 
   endings
+}
+
+// The last seed's comes first.
+spec fn endings_of(seeds: [Seed], air: Air) -> [Ending] {
+  first = seeds.first() else return []
+  later = endings_of(seeds[1..], air)
+  if moved(first, air).ending is some(ending) { later + [ending] } else { later }
+}
+
+spec fn flew_on_from(seeds: [Seed], air: Air, seed: Seed) -> Bool {
+  any earlier in seeds { identical(moved(earlier, air), Moved { seed, ending: none }) }
+}
+
+data Moved { seed: Seed, ending: Ending? }
+
+// A claim can't call a function that edits its argument, so this steps a copy.
+fn moved(take seed: Seed, air: Air) -> Moved {
+  ending = seed.step(air)
+  Moved { seed, ending }
 }
 
 // How far from the mother tree the landings are, in meters. Half of them are within `usual`.

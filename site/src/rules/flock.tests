@@ -15,6 +15,18 @@ test "every seed of a flock comes to one ending" {
   }
 }
 
+test "each shake releases new copies, even when the earlier ones have all come down" {
+  design = Design(4, 3)
+  var flock = Flock(Entry { hue: :gold, design })
+  flock.release(2, 0)
+  flock.release(3, 0)
+  expect flock.seeds == [0, 1, 2, 3, 4].map(number => Seed(design, number))
+
+  for tick in 0..30 * 60 { _ = flock.step(Air { recording: :morning, tick }) }
+  flock.release(2, 30 * 60)
+  expect flock.seeds == [Seed(design, 5), Seed(design, 6)]
+}
+
 test "one long flight changes the farthest reach, and not the usual one" {
   var landings = List.filled(forest.column_count, 0)
   expect reach_of(landings) is none

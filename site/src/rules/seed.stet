@@ -33,6 +33,8 @@ pub data Seed {
 // All of a seed's luck comes from its number. So the seeds with that number in two designs leave
 // the same twig at the same moment, with the same quirks.
 pub fn Seed.new(design: Design, number: Int) -> Seed {
+  claim result.number == number and result.ticks_flown == 0 and result.knocked_at is none
+
   quirks = Quirks { length: lean(number, 0), mass: lean(number, 1), balance: lean(number, 2) }
   build = Build(design, quirks)
   Seed {
