@@ -1,7 +1,7 @@
 // The designs that are being compared, and the air that they share. A round lasts until a design or
 // the recording changes, and its scores are the only ones that are ever set side by side.
 import ./entry { Entry }
-import ./flock { Flock }
+import ./flock { Flock, endings_of }
 import ./seed { Ending }
 import ./tally { Tally }
 import ./wind { Air, Recording }
@@ -37,6 +37,8 @@ pub fn Contest.begin_round(edit self, lineup: [Entry], recording: Recording) {
   claim @air == Air { recording, tick: 0 } and @lineup() == lineup
   claim @ledger == old @ledger
   claim every flock in @flocks { flock.tally == Tally() }
+  claim @shakes.is_empty() and @seeds_per_shake == old @seeds_per_shake
+  claim identical(@stragglers, old @stragglers + old @flocks)
 
   @stragglers.append(replace(edit @flocks, lineup.map(entry => Flock(entry))))
   @air = Air { recording, tick: 0 }
@@ -46,6 +48,9 @@ pub fn Contest.begin_round(edit self, lineup: [Entry], recording: Recording) {
 pub fn Contest.shake(edit self) {
   claim @ledger.released == old @ledger.released + @flocks.size * @seeds_per_shake
   claim @shakes == old @shakes + [@air.tick]
+  claim @ledger.aloft == old @ledger.aloft + @flocks.size * @seeds_per_shake
+  claim @lineup() == old @lineup() and @air == old @air and @seeds_per_shake == old @seeds_per_shake
+  claim identical(@stragglers, old @stragglers)
 
   for edit flock in @flocks { flock.release(@seeds_per_shake, @air.tick) }
   @ledger.release(@flocks.size * @seeds_per_shake)
@@ -57,9 +62,20 @@ pub fn Contest.step(edit self) -> List<Arrival> {
   claim @ledger.aloft + result.size == old @ledger.aloft
     and @ledger.released == old @ledger.released
   claim @air == Air { ..old @air, tick: old @air.tick + 1 }
+  claim @lineup() == old @lineup() and @shakes == old @shakes
+  claim @seeds_per_shake == old @seeds_per_shake
 
   // No design is ever flown through air of its own.
   claim before Flock.step(_, air) { air == old @air }
+
+  // No flock misses a tick, whichever round it's from, and each ending goes to its own design.
+  claim identical(@flocks, (old @flocks).map(flock => flown(flock, old @air)))
+  claim identical(
+    @stragglers,
+    (old @stragglers).map(flock => flown(flock, old @air)).filter(flock => count_aloft(flock) > 0),
+  )
+  claim identical(result, old @next_arrivals())
+  claim @ledger.has_counted(result.map(it => it.ending), old @ledger)
 
   var arrivals = step_all(edit @flocks, @air)
   arrivals.append(step_all(edit @stragglers, @air))
@@ -69,12 +85,33 @@ pub fn Contest.step(edit self) -> List<Arrival> {
   arrivals
 }
 
+// The seeds whose journeys end at the next tick, from this round and from earlier ones.
+pub spec fn Contest.next_arrivals(self) -> [Arrival] {
+  arrivals_of(@flocks, @air) + arrivals_of(@stragglers, @air)
+}
+
+spec fn arrivals_of(flocks: [Flock], air: Air) -> [Arrival] {
+  flocks.flat_map(flock => {
+    endings_of(flock.seeds, air).map(ending => Arrival { entry: flock.entry, ending })
+  })
+}
+
+// A claim can't call a function that edits its argument, so this steps a copy.
+fn flown(take flock: Flock, air: Air) -> Flock {
+  _ = flock.step(air)
+  flock
+}
+
 fn step_all(edit flocks: [Flock], air: Air) -> List<Arrival> {
   claim flocks.sum(count_aloft) + result.size == (old flocks).sum(count_aloft)
   claim every index, flock in flocks {
-    flock.shaken_at == (old flocks)[index].shaken_at
+    flock.entry == (old flocks)[index].entry
+      and flock.shaken_at == (old flocks)[index].shaken_at
       and flock.tally.released == (old flocks)[index].tally.released
   }
+
+  claim identical(flocks, (old flocks).map(flock => flown(flock, air)))
+  claim identical(result, arrivals_of(old flocks, air))
 
   var arrivals = List<Arrival>()
   for edit flock in flocks {
@@ -88,6 +125,7 @@ fn step_all(edit flocks: [Flock], air: Air) -> List<Arrival> {
 fn settle_all(edit ledger: Tally, arrivals: [Arrival]) {
   proved require arrivals.size <= ledger.aloft
   claim ledger.aloft == old ledger.aloft - arrivals.size and ledger.released == old ledger.released
+  claim ledger.has_counted(arrivals.map(it => it.ending), old ledger)
 
   for arrival in arrivals { ledger.settle(arrival.ending, arrival.entry.design.kernel) }
 }

@@ -52,6 +52,7 @@ pub fn Flock.step(edit self, air: Air) -> List<Ending> {
   claim @tally.released == old @tally.released
   claim @tally.points
     == old @tally.points + result.sum(it => tally.points_for(it, @entry.design.kernel))
+  claim @tally.has_counted(result, old @tally)
 
   // Each seed is moved just once, through this air, and ends only as its own flight does.
   claim identical(result, endings_of(old @seeds, air))
@@ -80,7 +81,7 @@ pub fn Flock.step(edit self, air: Air) -> List<Ending> {
 }
 
 // The last seed's comes first.
-spec fn endings_of(seeds: [Seed], air: Air) -> [Ending] {
+pub spec fn endings_of(seeds: [Seed], air: Air) -> [Ending] {
   first = seeds.first() else return []
   later = endings_of(seeds[1..], air)
   if moved(first, air).ending is some(ending) { later + [ending] } else { later }

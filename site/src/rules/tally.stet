@@ -81,6 +81,15 @@ pub fn Tally.settle(edit self, ending: Ending, kernel: Share) {
   }
 }
 
+// Since `earlier`, each of these endings has been counted in its own place. That leaves the rest of
+// them for the shade.
+pub spec fn Tally.has_counted(self, endings: [Ending], earlier: Tally) -> Bool {
+  @sunlit - earlier.sunlit
+      == endings.count(it => it is :landed(spot) and forest.is_sunlit(spot.column))
+    and @caught - earlier.caught == endings.count(it => it is :caught(_, _))
+    and @blown_away - earlier.blown_away == endings.count(it => it is :blown_away)
+}
+
 spec fn one_if(condition: Bool) -> Int {
   if condition { 1 } else { 0 }
 }
