@@ -20,7 +20,10 @@ pub fn Bench.new() -> Bench {
 
 pub fn Bench.entry(self, slot: Slot) -> Entry { Entry { hue: @hues[slot], design: @designs[slot] } }
 
+pub spec fn Bench.spares(self) -> [Hue] { @hues[slot_count..] }
+
 pub fn Bench.lineup(self) -> List<Entry> {
+  claim result.size == slot_count and every slot in 0..slot_count { result[slot] == @entry(slot) }
   claim every later in 0..result.size {
     every earlier in 0..later { result[earlier].hue != result[later].hue }
   }
@@ -28,10 +31,19 @@ pub fn Bench.lineup(self) -> List<Entry> {
   List.filled_by(slot_count, slot => @entry(slot))
 }
 
-pub fn Bench.reshape(edit self, slot: Slot, design: Design) { @designs[slot] = design }
+pub fn Bench.reshape(edit self, slot: Slot, design: Design) {
+  claim @entry(slot) == Entry { hue: old @entry(slot).hue, design } and @spares() == old @spares()
+  claim every other: Slot { other == slot or @entry(other) == old @entry(other) }
+
+  @designs[slot] = design
+}
 
 // Swaps a design's hue for the spare one that has been unused the longest.
 pub fn Bench.recolor(edit self, slot: Slot) {
+  claim @entry(slot) == Entry { hue: (old @spares())[0], design: old @entry(slot).design }
+  claim @spares() == (old @spares())[1..] + [old @entry(slot).hue]
+  claim every other: Slot { other == slot or @entry(other) == old @entry(other) }
+
   @hues.swap(slot, slot_count)
   retired = @hues.remove(slot_count)
   @hues.push(retired)

@@ -52,6 +52,29 @@ pub fn Carpet.assign(edit self, entry: Entry) {
   }
 }
 
+pub fn Carpet.assign_all(edit self, lineup: [Entry]) {
+  proved require every one in lineup {
+    every other in lineup { one.hue != other.hue or one == other }
+  }
+
+  claim @is_ready_for(lineup, old self)
+
+  for entry in lineup { @assign(entry) }
+}
+
+// This is the `earlier` carpet with a layer for each of the lineup. The colors that had to change
+// hands for that are bare, and all the others are as they were.
+pub spec fn Carpet.is_ready_for(self, lineup: [Entry], earlier: Carpet) -> Bool {
+  (every entry in lineup { @has_layer_for(entry) })
+    and (every layer in 0..layer_count {
+      @owners[layer] == earlier.owners[layer] or any entry in lineup { Int(entry.hue) == layer }
+    })
+    and every index in 0..fleck_count {
+      is_kept = @owners[index % layer_count] == earlier.owners[index % layer_count]
+      @counts[index] == (if is_kept { earlier.counts[index] } else { 0 })
+    }
+}
+
 // A seed leaves no paint if its color was given to another design while it flew.
 pub fn Carpet.paint(edit self, entry: Entry, spot: Spot) {
   claim @owners == old @owners

@@ -21,16 +21,32 @@ pub data Snag { entry: Entry, at: Vector, lane: Lane }
 
 // `snags` has only the latest seeds to be caught. The tallies count them all.
 pub type Game {
-  pub readonly bench: Bench = Bench(),
+  pub readonly bench: Bench,
   pub readonly contest: Contest,
-  pub readonly carpet: Carpet = Carpet(),
+  pub readonly carpet: Carpet,
   pub readonly snags: List<Snag> = [],
   pub keeps_shaking: Bool = true,
 }
+  // A round always has four designs, and each owns the color that it paints with.
+  claim @contest.flocks.size == bench.slot_count
+  claim every flock in @contest.flocks { @carpet.has_layer_for(flock.entry) }
+
+  // The air holds three shakes of four designs at most.
+  claim @contest.ledger.aloft <= 12 * @contest.seeds_per_shake
+
+  // No seed hangs in a tree in a color that has gone to another design.
+  claim @snags.size <= most_snags and every snag in @snags { @carpet.has_layer_for(snag.entry) }
 
 // The tree is already shaking when a visitor arrives.
 pub fn Game.new(seeds_per_shake: Size = 1000) -> Game {
-  var game = Game { contest: Contest(seeds_per_shake) }
+  claim result.contest.seeds_per_shake == seeds_per_shake and result.contest.shakes == [0]
+
+  bench = Bench()
+  var contest = Contest(seeds_per_shake), carpet = Carpet()
+  contest.begin_round(bench.lineup(), :morning)
+  carpet.assign_all(bench.lineup())
+
+  var game = Game { bench, contest, carpet }
   game.shake()
   game
 }
@@ -45,7 +61,11 @@ pub fn Game.reshape(edit self, slot: Slot, design: Design) {
 
 pub fn Game.has_new_designs(self) -> Bool { @bench.lineup() != @contest.lineup() }
 
-pub fn Game.can_shake(self) -> Bool { @has_room_for(1) }
+pub fn Game.can_shake(self) -> Bool {
+  claim result == (@contest.ledger.aloft <= 8 * @contest.seeds_per_shake)
+
+  @has_room_for(1)
+}
 
 fn Game.has_room_for(self, shakes: Int) -> Bool {
   @contest.ledger.aloft
@@ -53,21 +73,55 @@ fn Game.has_room_for(self, shakes: Int) -> Bool {
 }
 
 pub fn Game.shake(edit self) {
+  // A shake never changes the recording, or what's on the bench.
+  claim @contest.air.recording == old @contest.air.recording and @has_settings_of(old self)
+  claim if not old @can_shake() { identical(self, old self) }
+  claim if old @can_shake() { @has_released(1, old self) and not @has_new_designs() }
+
+  // A changed design starts a round. Otherwise this one goes on, and the carpet isn't touched.
+  claim if old @can_shake() and old @has_new_designs() {
+    @has_begun_round(old self) and @contest.shakes == [0]
+  }
+
+  claim if old @can_shake() and not old @has_new_designs() {
+    @contest.air == old @contest.air
+      and @carpet == old @carpet
+      and @contest.shakes == old @contest.shakes + [@contest.air.tick]
+  }
+
   if not @can_shake() { return }
   if @has_new_designs() { @begin_round(@contest.air.recording) }
   @contest.shake()
 }
 
 pub fn Game.play(edit self, recording: Recording) {
+  claim @contest.air.recording == recording and @has_settings_of(old self)
+
+  // If the air is full, the round begins all the same, and waits for its first shake.
+  spec shakes = if old @can_shake() { 1 } else { 0 }
+  claim if recording == old @contest.air.recording {
+    identical(self, old self)
+  } else {
+    @has_begun_round(old self)
+      and @has_released(shakes, old self)
+      and @contest.shakes.size == shakes
+  }
+
+  // Trying the same designs in other gusts costs no paint at all.
+  claim if not old @has_new_designs() { @carpet == old @carpet }
+
   if recording == @contest.air.recording { return }
   @begin_round(recording)
   @shake()
 }
 
 fn Game.begin_round(edit self, recording: Recording) {
+  claim @has_begun_round(old self) and @has_settings_of(old self) and @has_released(0, old self)
+  claim @contest.air.recording == recording and @contest.shakes.is_empty()
+
   lineup = @bench.lineup()
   @contest.begin_round(lineup, recording)
-  for entry in lineup { @carpet.assign(entry) }
+  @carpet.assign_all(lineup)
   @snags.retain(snag => @carpet.has_layer_for(snag.entry))
 }
 
@@ -91,3 +145,24 @@ pub fn Game.step(edit self) {
 
 // This is none until the round's first shake.
 pub fn Game.ticks_since_shake(self) -> Int? { @contest.air.tick - (try @contest.shakes.last()) }
+
+// The bench's designs face the start of the recording with no points, on the `earlier` carpet.
+spec fn Game.has_begun_round(self, earlier: Game) -> Bool {
+  @contest.air.tick == 0
+    and @contest.lineup() == @bench.lineup()
+    and @carpet.is_ready_for(@bench.lineup(), earlier.carpet)
+    and every flock in @contest.flocks { flock.tally.points == 0 }
+}
+
+// That many shakes of all four designs have joined the seeds that were aloft `earlier`.
+spec fn Game.has_released(self, shakes: Int, earlier: Game) -> Bool {
+  count = shakes * 4 * @contest.seeds_per_shake
+  @contest.ledger.released == earlier.contest.ledger.released + count
+    and @contest.ledger.aloft == earlier.contest.ledger.aloft + count
+}
+
+spec fn Game.has_settings_of(self, earlier: Game) -> Bool {
+  @bench == earlier.bench
+    and @keeps_shaking == earlier.keeps_shaking
+    and @contest.seeds_per_shake == earlier.contest.seeds_per_shake
+}

@@ -1,5 +1,6 @@
 import ./design { Notch, Share }
 import ./entry { Hue }
+import ./wind { Air }
 
 fn run_for(edit game: Game, seconds: Int) {
   for _ in 0..seconds * 60 { game.step() }
@@ -52,6 +53,38 @@ test "the ninth design takes over the color that was retired first" {
   }
 
   expect game.bench.entry(3).hue == :violet and paint_of(game, :violet) == 0
+}
+
+test "another recording starts the scores again, and keeps the carpet" {
+  var game = Game(10)
+  run_for(edit game, 15)
+  painted = game.carpet
+  expect paint_of(game, :violet) > 0 and game.contest.flocks[3].tally.points > 0
+
+  game.play(:evening)
+  expect game.carpet == painted
+  expect game.contest.air == Air { recording: :evening, tick: 0 } and game.contest.shakes == [0]
+  expect game.contest.flocks.map(flock => flock.tally.points) == [0, 0, 0, 0]
+}
+
+test "a changed design faces the recording that was chosen, from its start" {
+  recording = each(Recording.all)
+  var game = Game(5)
+  game.play(recording)
+  run_for(edit game, 2)
+  game.reshape(0, Design(5, 0))
+  game.shake()
+  expect game.contest.air == Air { recording, tick: 0 } and not game.has_new_designs()
+}
+
+test "a recording that's chosen while the air is full gets its first shake once there's room" {
+  var game = Game(5)
+  for _ in 0..2 { game.shake() }
+  game.play(:noon)
+  expect game.contest.air.recording == :noon and game.contest.shakes.is_empty()
+
+  run_for(edit game, 30)
+  expect game.contest.shakes.size == 1 and game.contest.ledger.released == 80
 }
 
 test "the tree shakes itself every 19 seconds, and leaves a half-made design on the bench" {
