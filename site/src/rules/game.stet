@@ -1,12 +1,12 @@
 // The whole exhibit, with nothing about how it's drawn.
 import ./bench { Bench, Slot }
 import ./carpet { Carpet }
-import ./contest { Contest }
+import ./contest { Arrival, Contest }
 import ./design { Design }
 import ./entry { Entry }
 import ./flight { Vector, ticks_per_second }
 import ./forest { Lane }
-import ./wind { Recording }
+import ./wind { Air, Recording }
 
 // This keeps a frame's work within bounds, however eagerly the tree is shaken.
 const most_shakes_aloft = 3
@@ -126,6 +126,22 @@ fn Game.begin_round(edit self, recording: Recording) {
 }
 
 pub fn Game.step(edit self) {
+  // Each landing adds one fleck, from this round or an earlier one, and nothing else adds any.
+  claim @has_painted(old @contest.next_arrivals(), old @carpet)
+  claim @contest.air == Air { ..old @contest.air, tick: old @contest.air.tick + 1 }
+  claim @contest.lineup() == old @contest.lineup() and @has_settings_of(old self)
+
+  // The tree shakes itself just when it's had 19 seconds' rest and no more than one shake is aloft.
+  spec now = old @contest.air.tick + 1
+  spec left_aloft = old @contest.ledger.aloft - old @contest.next_arrivals().size
+  spec shakes_itself = old @keeps_shaking
+    and left_aloft <= 4 * old @contest.seeds_per_shake
+    and if old @contest.shakes.last() is some(latest) { now - latest >= 19 * 60 }
+  claim @contest.shakes == old @contest.shakes + (if shakes_itself { [now] } else { [] })
+
+  // Waiting never takes a child's shake away.
+  claim if old @can_shake() { @can_shake() }
+
   for arrival in @contest.step() {
     if not @carpet.has_layer_for(arrival.entry) { continue }
     match arrival.ending {
@@ -165,4 +181,16 @@ spec fn Game.has_settings_of(self, earlier: Game) -> Bool {
   @bench == earlier.bench
     and @keeps_shaking == earlier.keeps_shaking
     and @contest.seeds_per_shake == earlier.contest.seeds_per_shake
+}
+
+spec fn Game.has_painted(self, arrivals: [Arrival], earlier: Carpet) -> Bool {
+  @carpet.owners == earlier.owners and every index, count in @carpet.counts {
+    count == earlier.counts[index] + arrivals.count(it => paints(it, index, earlier))
+  }
+}
+
+spec fn paints(arrival: Arrival, index: Int, on: Carpet) -> Bool {
+  arrival.ending is :landed(spot)
+    and carpet.index_of(spot, arrival.entry.hue) == index
+    and on.has_layer_for(arrival.entry)
 }

@@ -1,6 +1,5 @@
 import ./design { Notch, Share }
 import ./entry { Hue }
-import ./wind { Air }
 
 fn run_for(edit game: Game, seconds: Int) {
   for _ in 0..seconds * 60 { game.step() }
@@ -40,6 +39,20 @@ test "a reshaped design takes one new color, and its old carpet stays" {
   game.shake()
   run_for(edit game, 15)
   expect paint_of(game, :violet) == painted > 0 and paint_of(game, :pink) > 0
+}
+
+test "seeds that are still aloft when their design is reshaped go on to paint in its old color" {
+  var game = Game(10)
+  game.keeps_shaking = false
+  run_for(edit game, 1)
+  game.reshape(3, Design(5, 3))
+  game.shake()
+  expect paint_of(game, :violet) == 0
+
+  run_for(edit game, 20)
+  expect paint_of(game, :violet) > 0
+  expect Hue.all.sum(hue => paint_of(game, hue))
+    == game.contest.ledger.sunlit + game.contest.ledger.shaded
 }
 
 test "the ninth design takes over the color that was retired first" {
@@ -109,6 +122,16 @@ test "the tree never fills the air by itself, even with seeds that barely come d
     run_for(edit game, 1)
     expect game.can_shake()
   }
+}
+
+test "once the trees are full, each seed that's caught takes the place of the oldest" {
+  var game = Game(40)
+  oldest = Snag { entry: game.bench.entry(0), at: Vector { x: 0.0, y: 0.0 }, lane: 0 }
+  var crowded = Game { ..game, snags: List.filled(most_snags, oldest) }
+  run_for(edit game, 15)
+  run_for(edit crowded, 15)
+  expect game.snags.size == game.contest.ledger.caught > 0
+  expect crowded.snags == List.filled(most_snags - game.snags.size, oldest) + game.snags
 }
 
 type Pause = Int where 0 <= it <= 12
