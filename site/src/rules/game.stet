@@ -3,9 +3,9 @@ import ./bench { Bench, Slot }
 import ./carpet { Carpet }
 import ./contest { Arrival, Contest }
 import ./design { Design }
-import ./entry { Entry }
+import ./entry { Entry, Hue }
 import ./flight { Vector, ticks_per_second }
-import ./forest { Lane }
+import ./forest { Lane, Spot }
 import ./wind { Air, Recording }
 
 // This keeps a frame's work within bounds, however eagerly the tree is shaken.
@@ -31,6 +31,17 @@ pub type Game {
   claim @contest.flocks.size == bench.slot_count
   claim every flock in @contest.flocks { @carpet.has_layer_for(flock.entry) }
 
+  // A new shape never has the color of a design in this round, whose paint it would rake away.
+  claim every slot: Slot {
+    is_in_round(@bench, slot, @contest.lineup())
+      or not has_hue(@contest.lineup(), @bench.entry(slot).hue)
+  }
+
+  // For that, each design that could yet be reshaped has a free color waiting.
+  claim every place, hue in @bench.spares() {
+    if place < count_in_round(@bench, @contest.lineup()) { not has_hue(@contest.lineup(), hue) }
+  }
+
   // The air holds three shakes of four designs at most.
   claim @contest.ledger.aloft <= 12 * @contest.seeds_per_shake
 
@@ -51,15 +62,33 @@ pub fn Game.new(seeds_per_shake: Size = 1000) -> Game {
   game
 }
 
-// A design that has flown leaves its color with its carpet, so its new shape gets another.
+// A design that's in the round leaves its color with its carpet, so its new shape gets another.
 pub fn Game.reshape(edit self, slot: Slot, design: Design) {
+  claim identical(self, Game { ..old self, bench: @bench })
+  claim @bench.entry(slot).design == design
+  claim every other: Slot {
+    other == slot or @bench.entry(other) == old @bench.entry(other)
+  }
+
+  spec earlier = old @bench.entry(slot)
+  spec spares = old @bench.spares()
+  claim if design != earlier.design and old @contest.lineup().has(earlier) {
+    @bench.entry(slot).hue == spares[0] and @bench.spares() == spares[1..] + [earlier.hue]
+  } else {
+    @bench.entry(slot).hue == earlier.hue and @bench.spares() == spares
+  }
+
   before = @bench.entry(slot)
   if design == before.design { return }
   if @contest.lineup().has(before) { @bench.recolor(slot) }
   @bench.reshape(slot, design)
 }
 
-pub fn Game.has_new_designs(self) -> Bool { @bench.lineup() != @contest.lineup() }
+pub fn Game.has_new_designs(self) -> Bool {
+  claim result == (count_in_round(@bench, @contest.lineup()) < 4)
+
+  @bench.lineup() != @contest.lineup()
+}
 
 pub fn Game.can_shake(self) -> Bool {
   claim result == (@contest.ledger.aloft <= 8 * @contest.seeds_per_shake)
@@ -119,6 +148,14 @@ fn Game.begin_round(edit self, recording: Recording) {
   claim @has_begun_round(old self) and @has_settings_of(old self) and @has_released(0, old self)
   claim @contest.air.recording == recording and @contest.shakes.is_empty()
 
+  // A child can always compare the new designs with the ones that they replace.
+  claim every entry in old @contest.lineup() {
+    @carpet.has_layer_for(entry) and every spot: Spot {
+      index = carpet.index_of(spot, entry.hue)
+      @carpet.counts[index] == (old @carpet.counts)[index]
+    }
+  }
+
   lineup = @bench.lineup()
   @contest.begin_round(lineup, recording)
   @carpet.assign_all(lineup)
@@ -167,6 +204,7 @@ spec fn Game.has_begun_round(self, earlier: Game) -> Bool {
   @contest.air.tick == 0
     and @contest.lineup() == @bench.lineup()
     and @carpet.is_ready_for(@bench.lineup(), earlier.carpet)
+    and identical(@snags, earlier.snags.filter(snag => @carpet.has_layer_for(snag.entry)))
     and every flock in @contest.flocks { flock.tally.points == 0 }
 }
 
@@ -193,4 +231,16 @@ spec fn paints(arrival: Arrival, index: Int, on: Carpet) -> Bool {
   arrival.ending is :landed(spot)
     and carpet.index_of(spot, arrival.entry.hue) == index
     and on.has_layer_for(arrival.entry)
+}
+
+spec fn is_in_round(shapes: Bench, slot: Slot, round: [Entry]) -> Bool {
+  round.get(slot) == shapes.entry(slot)
+}
+
+spec fn count_in_round(shapes: Bench, round: [Entry]) -> Int {
+  range_list(0, bench.slot_count).count(slot => is_in_round(shapes, slot, round))
+}
+
+spec fn has_hue(round: [Entry], hue: Hue) -> Bool {
+  any it in round { it.hue == hue }
 }

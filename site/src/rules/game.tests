@@ -1,5 +1,4 @@
 import ./design { Notch, Share }
-import ./entry { Hue }
 
 fn run_for(edit game: Game, seconds: Int) {
   for _ in 0..seconds * 60 { game.step() }
@@ -66,6 +65,20 @@ test "the ninth design takes over the color that was retired first" {
   }
 
   expect game.bench.entry(3).hue == :violet and paint_of(game, :violet) == 0
+}
+
+test "reshaping all four designs, round after round, only rakes the round before last" {
+  var game = Game(5)
+  game.keeps_shaking = false
+  for wing in 2..=3 {
+    run_for(edit game, 30)
+    flown = game.bench.lineup().map(it => it.hue)
+    painted = flown.map(hue => paint_of(game, hue))
+    for slot in 0..4 { game.reshape(slot, Design(wing, slot)) }
+    game.shake()
+    expect painted.all(count => count > 0) and flown.map(hue => paint_of(game, hue)) == painted
+    expect game.bench.lineup().all(it => paint_of(game, it.hue) == 0)
+  }
 }
 
 test "another recording starts the scores again, and keeps the carpet" {
