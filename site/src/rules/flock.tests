@@ -37,3 +37,14 @@ test "one long flight changes the farthest reach, and not the usual one" {
   landings[300] = 1
   expect reach_of(landings) == Reach { usual: 12, farthest: 120 }
 }
+
+test "the usual reach is that of the middle landing, and the farthest is that of the last" (
+  columns: List<forest.Column>,
+) {
+  var landings = List.filled(forest.column_count, 0)
+  for column in columns { landings[column] += 1 }
+
+  distances = columns.map(column => (column / 2 - 30).abs()).sorted()
+  expect reach_of(landings) == distances.last()
+    .map(farthest => Reach { usual: distances[(distances.size - 1) / 2], farthest })
+}

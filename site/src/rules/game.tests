@@ -1,4 +1,5 @@
 import ./design { Notch, Share }
+import ./seed { Ending, Seed }
 
 fn run_for(edit game: Game, seconds: Int) {
   for _ in 0..seconds * 60 { game.step() }
@@ -150,21 +151,72 @@ test "once the trees are full, each seed that's caught takes the place of the ol
 type Pause = Int where 0 <= it <= 12
 type Move = shake | reshape(Slot, Share, Notch) | play(Recording) | wait(Pause)
 
+fn make(move: Move, edit game: Game) {
+  match move {
+    :shake => game.shake()
+    :reshape(slot, wing, balance) => game.reshape(slot, Design(wing, balance))
+    :play(recording) => game.play(recording)
+    :wait(seconds) => run_for(edit game, seconds)
+  }
+}
+
 test "whatever a child does, no seed paints twice and the air is never overfull" (
   moves: List<Move>,
 ) {
   var game = Game(1)
   for move in moves {
-    match move {
-      :shake => game.shake()
-      :reshape(slot, wing, balance) => game.reshape(slot, Design(wing, balance))
-      :play(recording) => game.play(recording)
-      :wait(seconds) => run_for(edit game, seconds)
-    }
-
+    make(move, edit game)
     expect game.contest.ledger.aloft <= 12
   }
 
   ledger = game.contest.ledger
   expect game.carpet.counts.sum(count => Int(count)) <= ledger.sunlit + ledger.shaded
+}
+
+// Flies one copy with no game around it, from the tick of its shake until `now`.
+fn ending_alone(design: Design, number: Int, shaken_at: Int, now: Air) -> Ending? {
+  var seed = Seed(design, number)
+  for tick in shaken_at..now.tick {
+    if seed.step(Air { ..now, tick }) is some(ending) { return ending }
+  }
+
+  none
+}
+
+// This has the clearings written out, so that it shares nothing with the scoring.
+table multiplier_at(meter: Int) -> Int {
+  10..=21   => 1
+  53..=64   => 1
+  89..=108  => 3
+  134..=152 => 5
+  else      => 0
+}
+
+test "whatever a child does, each design fares as its copies would have done alone" (
+  moves: List<Move>,
+) {
+  var game = Game(2)
+  for move in moves { make(move, edit game) }
+  run_for(edit game, 20)
+
+  round = game.contest
+  for flock in round.flocks {
+    (design, tally) = (flock.entry.design, flock.tally)
+    endings = List.filled_by(round.shakes.size * 2, number => {
+      ending_alone(design, number, round.shakes[number / 2], round.air)
+    })
+
+    multipliers = endings.filter_map(it => if it is some(:landed(spot)) {
+      multiplier_at(spot.column / 2)
+    } else {
+      none
+    })
+
+    expect tally.points == design.kernel * multipliers.sum()
+    expect tally.sunlit == multipliers.count(it => it > 0)
+    expect tally.shaded == multipliers.count(it => it == 0)
+    expect tally.caught == endings.count(it => it is some(:caught(_, _)))
+    expect tally.blown_away == endings.count(it => it == :blown_away)
+    expect tally.aloft == endings.count(it => it is none)
+  }
 }
