@@ -42,12 +42,10 @@ fn neighbors_in(flock: Flock, seed: Seed) -> Int {
 }
 
 // The loneliest few of a flock's seeds that no tree or other design can hide.
-fn in_plain_view(flock: Flock, game: Game) -> List<Seed> {
+fn in_plain_view(flock: Flock, rivals: [Flock]) -> List<Seed> {
   var found = flock.seeds.filter(seed => {
     seed.lane == 19
-      and game.contest.flocks.all(
-        rival => rival.entry == flock.entry or neighbors_in(rival, seed) == 0
-      )
+      and rivals.all(rival => rival.entry == flock.entry or neighbors_in(rival, seed) == 0)
   })
 
   found.sort_by(seed => neighbors_in(flock, seed))
@@ -55,25 +53,34 @@ fn in_plain_view(flock: Flock, game: Game) -> List<Seed> {
   found
 }
 
-fn shows_seeds_of(tab: BrowserTab, game: Game) -> Bool {
-  game.contest.flocks.all(flock => {
-    chosen = in_plain_view(flock, game)
+fn shows_seeds_of(tab: BrowserTab, flocks: [Flock]) -> Bool {
+  flocks.all(flock => {
+    chosen = in_plain_view(flock, flocks)
     not chosen.is_empty() and chosen.all(seed => {
       looks_like(color_in_lane(tab, seed.motion.at.x, seed.motion.at.y, seed.lane), flock.entry.hue)
     })
   })
 }
 
-test "each design's seeds are drawn in its color, where the rules have them" {
+test "each design's seeds are drawn in its color, where the rules have them, even in a new round" {
   set_time_limit(20m)
   tab = open_forest()
   pass_time(tab, 8s)
 
   // The page takes a frame or two to start, so its tick is only known roughly.
   var game = game_after(478)
-  while not shows_seeds_of(tab, game) {
+  while not shows_seeds_of(tab, game.contest.flocks) {
     game.step()
     expect game.contest.air.tick < 490
+  }
+
+  tab.type("Recorded gusts", "Warm noon")
+  pass_time(tab, 0s)
+  game.play(:noon)
+  expect game.contest.stragglers.size == 4
+  while not shows_seeds_of(tab, game.contest.stragglers) {
+    game.step()
+    expect game.contest.air.tick < 12
   }
 }
 
@@ -84,7 +91,7 @@ fn count_along(tab: BrowserTab, hue: Hue, from: F64, lane: Int, y: F64 = 0.0) ->
     .count(color => looks_like(color, hue))
 }
 
-test "landings paint a carpet where they fall, which outlasts a lost GPU" {
+test "landings paint a carpet where they fall, which outlasts a lost GPU and a new round" {
   set_time_limit(20m)
   tab = open_forest()
   expect count_along(tab, :violet, 53.0, 12) == 0
@@ -101,6 +108,13 @@ test "landings paint a carpet where they fall, which outlasts a lost GPU" {
 
   tab.lose_gpu(missing_for: 1s)
   pass_time(tab, 4s)
+  expect count_along(tab, :violet, 53.0, 12) > 10
+
+  // Violet is retired, and another recording is played.
+  tab.click("Violet")
+  tab.type("Wing", "9")
+  tab.type("Recorded gusts", "Warm noon")
+  pass_time(tab, 1s)
   expect count_along(tab, :violet, 53.0, 12) > 10
 }
 

@@ -18,3 +18,18 @@ test "the tape shows the chosen recording" {
   tab.type("Recorded gusts", "Gusty evening")
   expect tab.attribute(css(".tape .playing"), "style")?.contains("44%") == true
 }
+
+test "a new seed joins the scoreboard when it's shaken, in the recording that was chosen" {
+  tab = open_tab("/")
+  names = css("tbody tr > :first-child")
+  tab.type("Recorded gusts", "Gusty evening")
+  tab.type("Wing", "8")
+  expect tab.texts(names) == ["Poppy", "Gold", "Teal", "Violet"]
+
+  tab.click("Shake the tree")
+  expect tab.texts(names) == ["Pink", "Gold", "Teal", "Violet"]
+  expect tab.value("Recorded gusts") == "evening"
+  expect tab.is_visible("This round: 1,000 of each")
+  expect tab.texts(css(".ledger"))
+    == ["All 12,000 seeds so far = 0 sun + 0 shade + 0 trees + 0 gone + 12,000 flying"]
+}
