@@ -41,6 +41,11 @@ test "copies differ, but only slightly" (number: u32) {
   expect 0.9 < seed.build.mass / plain.mass < 1.1
 }
 
+test "one shake's copies are spread over every lane" {
+  lanes = List.filled_by(1000, number => Seed(Design(10, 3), number).lane)
+  for lane in 0..20 { expect 25 < lanes.count(it => it == lane) < 75 }
+}
+
 test "a number has the same luck in every design" (wing: Share, balance: Notch, number: u32) {
   (one, other) = (Seed(Design(wing, balance), number), Seed(Design(10, 0), number))
   expect one.motion.at == other.motion.at and one.lane == other.lane
