@@ -25,7 +25,8 @@ pub data Report {
 pub fn Report.new(game: Game) -> Report {
   claim result.lineup == game.bench.lineup() and result.ledger == game.contest.ledger
   claim result.recording == game.contest.air.recording and result.can_shake == game.can_shake()
-  claim result.has_new_designs == game.has_new_designs() and result.keeps_shaking == game.keeps_shaking
+  claim result.has_new_designs == game.has_new_designs()
+    and result.keeps_shaking == game.keeps_shaking
 
   // A row belongs to the design that flew, even while another is being shaped in its place.
   claim result.round.size == 4
