@@ -114,6 +114,22 @@ test "a recording that's chosen while the air is full gets its first shake once 
   expect game.contest.shakes.size == 1 and game.contest.ledger.released == 80
 }
 
+test "designs that find no room in the air rake no paint, whatever recording is chosen" {
+  var game = Game(10)
+  run_for(edit game, 15)
+  for _ in 0..3 { game.shake() }
+  painted = Hue.all.map(hue => paint_of(game, hue))
+  expect painted.sum() > 0 and not game.can_shake()
+
+  for (wing, recording) in [(5, Recording.noon), (6, Recording.evening)] {
+    for slot in 0..4 { game.reshape(slot, Design(wing, slot)) }
+    game.play(recording)
+  }
+
+  expect Hue.all.map(hue => paint_of(game, hue)) == painted
+  expect game.contest.air.recording == :evening and game.has_new_designs()
+}
+
 test "the tree shakes itself every 19 seconds, and leaves a half-made design on the bench" {
   var game = Game(5)
   game.reshape(0, Design(5, 0))
