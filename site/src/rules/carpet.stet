@@ -75,6 +75,12 @@ pub spec fn Carpet.is_ready_for(self, lineup: [Entry], earlier: Carpet) -> Bool 
     }
 }
 
+// No paint has gone since `earlier`, and no color has changed hands.
+pub spec fn Carpet.has_all_of(self, earlier: Carpet) -> Bool {
+  @owners == earlier.owners
+    and every index in 0..fleck_count { @counts[index] >= earlier.counts[index] }
+}
+
 // A seed leaves no paint if its color was given to another design while it flew.
 pub fn Carpet.paint(edit self, entry: Entry, spot: Spot) {
   claim @owners == old @owners

@@ -48,8 +48,15 @@ pub type Game {
   // No seed hangs in a tree in a color that has gone to another design.
   claim @snags.size <= most_snags and every snag in @snags { @carpet.has_layer_for(snag.entry) }
 
+  // Paint only ever makes way for seeds that really fly.
+  claim @contest.seeds_per_shake > 0
+  claim every pub method {
+    @carpet.has_all_of(old @carpet) or @contest.ledger.released > old @contest.ledger.released
+  }
+
 // The tree is already shaking when a visitor arrives.
 pub fn Game.new(seeds_per_shake: Size = 1000) -> Game {
+  require seeds_per_shake > 0
   claim result.contest.seeds_per_shake == seeds_per_shake and result.contest.shakes == [0]
 
   bench = Bench()
