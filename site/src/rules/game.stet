@@ -116,7 +116,7 @@ pub fn Game.shake(edit self) {
 
   // A changed design starts a round. Otherwise this one goes on, and the carpet isn't touched.
   claim if old @can_shake() and old @has_new_designs() {
-    @has_begun_round(old self) and @contest.shakes == [0]
+    @has_begun_round(@bench.lineup(), old self) and @contest.shakes == [0]
   }
 
   claim if old @can_shake() and not old @has_new_designs() {
@@ -133,26 +133,36 @@ pub fn Game.shake(edit self) {
 pub fn Game.play(edit self, recording: Recording) {
   claim @contest.air.recording == recording and @has_settings_of(old self)
 
-  // If the air is full, the round begins all the same, and waits for its first shake.
-  spec shakes = if old @can_shake() { 1 } else { 0 }
+  // If the air is full, the designs that last flew begin again and wait for their first shake. Any
+  // new ones stay on the bench.
   claim if recording == old @contest.air.recording {
     identical(self, old self)
+  } else if old @can_shake() {
+    @has_begun_round(@bench.lineup(), old self)
+      and @has_released(1, old self)
+      and @contest.shakes.size == 1
   } else {
-    @has_begun_round(old self)
-      and @has_released(shakes, old self)
-      and @contest.shakes.size == shakes
+    @has_begun_round(old @contest.lineup(), old self)
+      and @has_released(0, old self)
+      and @contest.shakes.is_empty()
   }
 
   // Trying the same designs in other gusts costs no paint at all.
   claim if not old @has_new_designs() { @carpet == old @carpet }
 
   if recording == @contest.air.recording { return }
-  @begin_round(recording)
-  @shake()
+  if @can_shake() {
+    @begin_round(recording)
+    @shake()
+  } else {
+    @contest.begin_round(@contest.lineup(), recording)
+  }
 }
 
 fn Game.begin_round(edit self, recording: Recording) {
-  claim @has_begun_round(old self) and @has_settings_of(old self) and @has_released(0, old self)
+  claim @has_begun_round(@bench.lineup(), old self)
+    and @has_settings_of(old self)
+    and @has_released(0, old self)
   claim @contest.air.recording == recording and @contest.shakes.is_empty()
 
   // A child can always compare the new designs with the ones that they replace.
@@ -206,11 +216,11 @@ pub fn Game.step(edit self) {
 // This is none until the round's first shake.
 pub fn Game.ticks_since_shake(self) -> Int? { @contest.air.tick - (try @contest.shakes.last()) }
 
-// The bench's designs face the start of the recording with no points, on the `earlier` carpet.
-spec fn Game.has_begun_round(self, earlier: Game) -> Bool {
+// These designs face the start of the recording with no points, on the `earlier` carpet.
+spec fn Game.has_begun_round(self, lineup: [Entry], earlier: Game) -> Bool {
   @contest.air.tick == 0
-    and @contest.lineup() == @bench.lineup()
-    and @carpet.is_ready_for(@bench.lineup(), earlier.carpet)
+    and @contest.lineup() == lineup
+    and @carpet.is_ready_for(lineup, earlier.carpet)
     and identical(@snags, earlier.snags.filter(snag => @carpet.has_layer_for(snag.entry)))
     and every flock in @contest.flocks { flock.tally.points == 0 }
 }
