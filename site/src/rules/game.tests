@@ -55,6 +55,30 @@ test "seeds that are still aloft when their design is reshaped go on to paint in
     == game.contest.ledger.sunlit + game.contest.ledger.shaded
 }
 
+test "a design that's nudged and put back is the same design, and its round goes on" {
+  var game = Game(10)
+  run_for(edit game, 15)
+  game.reshape(3, Design(5, 3))
+  game.reshape(3, Design(4, 3))
+  expect game.bench.entry(3).hue == :violet and not game.has_new_designs()
+
+  game.shake()
+  expect game.contest.shakes == [0, 15 * 60] and game.contest.flocks[3].tally.points > 0
+}
+
+test "going back to an earlier design adds to the carpet that it had" {
+  var game = Game(10)
+  game.keeps_shaking = false
+  for (wing, hue) in [(5, Hue.pink), (4, Hue.violet), (5, Hue.pink), (4, Hue.violet)] {
+    run_for(edit game, 20)
+    painted = copy game.carpet.counts
+    game.reshape(3, Design(wing, 3))
+    game.shake()
+    expect game.contest.flocks[3].entry == Entry { hue, design: Design(wing, 3) }
+    expect game.carpet.counts == painted
+  }
+}
+
 test "the ninth design takes over the color that was retired first" {
   var game = Game(10)
   game.keeps_shaking = false
