@@ -31,6 +31,13 @@ pub type Game {
   claim @contest.flocks.size == bench.slot_count
   claim every flock in @contest.flocks { @carpet.has_layer_for(flock.entry) }
 
+  // A design that's shaped as it flew in this round has the color that it flew in.
+  claim every slot: Slot {
+    if @bench.entry(slot).design == @contest.flocks[slot].entry.design {
+      is_in_round(@bench, slot, @contest.lineup())
+    }
+  }
+
   // A new shape never has the color of a design in this round, whose paint it would rake away.
   claim every slot: Slot {
     is_in_round(@bench, slot, @contest.lineup())

@@ -213,6 +213,35 @@ test "whatever a child does, no seed paints twice and the air is never overfull"
   expect game.carpet.counts.sum(count => Int(count)) <= ledger.sunlit + ledger.shaded
 }
 
+// The wings that a slider passes, and whether it stops one short of where the visit began.
+data Slide { slot: Slot, passes: List<Share>, stops_short: Bool }
+
+test "a child who flies no more than eight designs sees each in one color, and loses no paint" (
+  turns: List<List<Slide>>,
+) {
+  var game = Game(1)
+  game.keeps_shaking = false
+  first = game.bench.lineup()
+  var hues = Map.of(first, entry => (entry.design, entry.hue))
+  for slides in turns {
+    for slide in slides {
+      shape = first[slide.slot].design
+      for wing in slide.passes + [if slide.stops_short { shape.wing - 1 } else { shape.wing }] {
+        game.reshape(slide.slot, Design(wing, shape.balance))
+      }
+    }
+
+    while not game.can_shake() { game.step() }
+    game.shake()
+    for entry in game.contest.lineup() {
+      expect hues.get_or_insert(entry.design, entry.hue) == entry.hue
+    }
+  }
+
+  ledger = game.contest.ledger
+  expect game.carpet.counts.sum(count => Int(count)) == ledger.sunlit + ledger.shaded
+}
+
 // Flies one copy with no game around it, from the tick of its shake until `now`.
 fn ending_alone(design: Design, number: Int, shaken_at: Int, now: Air) -> Ending? {
   var seed = Seed(design, number)
