@@ -19,17 +19,22 @@ const most_snags = 1500
 // A seed that's caught in a tree.
 pub data Snag { entry: Entry, at: Vector, lane: Lane }
 
-// `snags` has only the latest seeds to be caught. The tallies count them all.
+// `snags` has only the latest seeds to be caught. The tallies count them all. `spares` has the
+// colors that aren't in the round, with the longest unused first.
 pub type Game {
   pub readonly bench: Bench,
   pub readonly contest: Contest,
   pub readonly carpet: Carpet,
   pub readonly snags: List<Snag> = [],
   pub keeps_shaking: Bool = true,
+  spares: List<Hue>,
 }
   // A round always has four designs, and each owns the color that it paints with.
   claim @contest.flocks.size == bench.slot_count
   claim every flock in @contest.flocks { @carpet.has_layer_for(flock.entry) }
+  claim every later, flock in @contest.flocks {
+    every earlier in 0..later { @contest.flocks[earlier].entry.hue != flock.entry.hue }
+  }
 
   // A design that's shaped as it flew in this round has the color that it flew in.
   claim every slot: Slot {
@@ -44,10 +49,8 @@ pub type Game {
       or not has_hue(@contest.lineup(), @bench.entry(slot).hue)
   }
 
-  // For that, each design that could yet be reshaped has a free color waiting.
-  claim every place, hue in @bench.spares() {
-    if place < count_in_round(@bench, @contest.lineup()) { not has_hue(@contest.lineup(), hue) }
-  }
+  // No color is ever lost from the spares, and none is spare while it's in the round.
+  claim every hue: Hue { @spares.has(hue) == not has_hue(@contest.lineup(), hue) }
 
   // The air holds three shakes of four designs at most.
   claim @contest.ledger.aloft <= 12 * @contest.seeds_per_shake
@@ -71,12 +74,12 @@ pub fn Game.new(seeds_per_shake: Size = 1000) -> Game {
   contest.begin_round(bench.lineup(), :morning)
   carpet.assign_all(bench.lineup())
 
-  var game = Game { bench, contest, carpet }
+  var game = Game { bench, contest, carpet, spares: left_by(bench.lineup(), Hue.all) }
   game.shake()
   game
 }
 
-// A design that's in the round leaves its color with its carpet, so its new shape gets another.
+// A design that has flown leaves its color with its carpet, and has it back if it's made again.
 pub fn Game.reshape(edit self, slot: Slot, design: Design) {
   claim identical(self, Game { ..old self, bench: @bench })
   claim @bench.entry(slot).design == design
@@ -84,18 +87,56 @@ pub fn Game.reshape(edit self, slot: Slot, design: Design) {
     other == slot or @bench.entry(other) == old @bench.entry(other)
   }
 
-  spec earlier = old @bench.entry(slot)
-  spec spares = old @bench.spares()
-  claim if design != earlier.design and old @contest.lineup().has(earlier) {
-    @bench.entry(slot).hue == spares[0] and @bench.spares() == spares[1..] + [earlier.hue]
+  claim if design == old @bench.entry(slot).design {
+    @bench == old @bench
   } else {
-    @bench.entry(slot).hue == earlier.hue and @bench.spares() == spares
+    @bench.entry(slot).hue == old @hue_for(slot, design)
   }
 
-  before = @bench.entry(slot)
-  if design == before.design { return }
-  if @contest.lineup().has(before) { @bench.recolor(slot) }
-  @bench.reshape(slot, design)
+  if design == @bench.entry(slot).design { return }
+  @bench.put(slot, Entry { hue: @hue_for(slot, design), design })
+}
+
+fn Game.hue_for(self, slot: Slot, design: Design) -> Hue {
+  claim @bench.is_free(result, slot)
+
+  // A design only costs paint if none of the free colors is its own, and then it's the oldest.
+  spec choices = @spares.filter(hue => @bench.is_free(hue, slot))
+  claim if design == @contest.flocks[slot].entry.design {
+    result == @contest.flocks[slot].entry.hue
+  } else if any hue in choices { @carpet.has_layer_for(Entry { hue, design }) } {
+    @spares.has(result) and @carpet.has_layer_for(Entry { hue: result, design })
+  } else {
+    @spares.has(result) and choices.first() == result
+  }
+
+  flown = @contest.flocks[slot].entry
+  if design == flown.design { return flown.hue }
+  free = @spares.filter(hue => @bench.is_free(hue, slot))
+  proof has_a_free_hue(@bench, slot, @contest.lineup())
+  prove not free.is_empty()
+  own = free.first_where(hue => @carpet.has_layer_for(Entry { hue, design }))
+  own else free.first() else panic("three other designs can't hold all four spare colors")
+}
+
+// The round and the other three designs hold seven colors at most, so a reshaping never panics.
+proof fn has_a_free_hue(shapes: Bench, slot: Slot, round: [Entry]) {
+  require round.size == 4
+  claim any hue: Hue { shapes.is_free(hue, slot) and not has_hue(round, hue) }
+
+  prove any hue in Hue.all {
+    (every at in 0..4 { round[at].hue != hue })
+      and every at in 0..4 { at == slot or shapes.entry(at).hue != hue }
+  }
+}
+
+// Those of the hues that the lineup doesn't use, in the same order.
+fn left_by(lineup: [Entry], hues: [Hue]) -> List<Hue> {
+  claim every hue: Hue {
+    result.has(hue) == (hues.has(hue) and not has_hue(lineup, hue))
+  }
+
+  hues.filter(hue => lineup.all(entry => entry.hue != hue))
 }
 
 pub fn Game.has_new_designs(self) -> Bool {
@@ -180,7 +221,13 @@ fn Game.begin_round(edit self, recording: Recording) {
     }
   }
 
+  // The colors that it retires wait behind those that were spare already.
+  claim @spares == (old @spares + old @contest.lineup().map(entry => entry.hue)).filter(
+    hue => not has_hue(@bench.lineup(), hue)
+  )
+
   lineup = @bench.lineup()
+  @spares = left_by(lineup, @spares + @contest.lineup().map(entry => entry.hue))
   @contest.begin_round(lineup, recording)
   @carpet.assign_all(lineup)
   @snags.retain(snag => @carpet.has_layer_for(snag.entry))
