@@ -58,6 +58,13 @@ test "a seed that hits a trunk falls at its foot" {
   expect seed.knocked_at is not none and 107.0 < seed.motion.at.x < 111.0
 }
 
+test "a fast seed bounces back from the thin top of a trunk" {
+  var seed = Seed { ..glider_at(81.85, 24.0, 10), slip: 999 }
+  seed.motion.velocity.x = 12.0
+  _ = seed.step(Air { recording: :evening, tick: 0 })
+  expect seed.knocked_at == 0 and seed.motion.at.x < 82.0 and seed.motion.velocity.x < 0.0
+}
+
 test "a seed in another lane slips past that trunk" {
   var seed = glider_at(109.0, 5.0, 14)
   expect finish(edit seed) is some(:landed(_))
