@@ -65,6 +65,38 @@ test "a fast seed bounces back from the thin top of a trunk" {
   expect seed.knocked_at == 0 and seed.motion.at.x < 82.0 and seed.motion.velocity.x < 0.0
 }
 
+type Percent = Int where 1 <= it <= 99
+
+test "no seed gets through a trunk, from either side, at any height or speed" (
+  wing: Share,
+  balance: Notch,
+  height: Percent,
+  speed: Percent,
+  gap: Percent,
+) {
+  build = Build(Design(wing, balance))
+  for tree in forest.trees {
+    for side in [-1.0, 1.0] {
+      (middle, top) = (F64(tree.x), crowns.trunk_height(tree))
+      y = top * F64(height) / 100.0
+      x = middle + side * (crowns.trunk_radius(tree, y) + F64(gap) / 100.0)
+      motion = Motion {
+        at: vec2(x, y),
+        heading: vec2(1.0, 0.0),
+        velocity: vec2(-side * F64(speed) / 4.0, 0.0),
+      }
+
+      var seed = Seed { build, motion, lane: tree.lane, slip: 999 }
+      for tick in 0..60 {
+        ending = seed.step(Air { recording: :evening, tick })
+        if seed.motion.at.y > top { break }
+        expect (seed.motion.at.x - middle) * side > 0.0
+        if ending is not none { break }
+      }
+    }
+  }
+}
+
 test "a seed in another lane slips past that trunk" {
   var seed = glider_at(109.0, 5.0, 14)
   expect finish(edit seed) is some(:landed(_))
