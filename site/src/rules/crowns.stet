@@ -64,10 +64,13 @@ pub fn trunk_radius(tree: Tree, y: F64) -> F64 {
   F64(tree.spread) * 0.125 * (1.0 - 0.85 * y / trunk_height(tree))
 }
 
-pub fn trunk_at(place: Vector, lane: Lane) -> Tree? {
+// The trunk that a move ends in, or has crossed, since a thin one can be passed in a single tick.
+pub fn trunk_hit(from: Vector, to: Vector, lane: Lane) -> Tree? {
   for tree in trunks_by_lane[lane] {
-    if place.y > trunk_height(tree) { continue }
-    if (place.x - F64(tree.x)).abs() < trunk_radius(tree, place.y) { return tree }
+    if to.y > trunk_height(tree) { continue }
+    middle = F64(tree.x)
+    has_crossed = (from.x < middle) != (to.x < middle)
+    if has_crossed or (to.x - middle).abs() < trunk_radius(tree, to.y) { return tree }
   }
 
   none

@@ -108,8 +108,9 @@ pub fn Seed.step(edit self, air: Air) -> Ending? {
 
   @ticks_flown += 1
   if @ticks_flown > dry_ticks { @soak() }
+  from = @motion.at
   @motion = @motion.after_tick(@build, air.at(@motion.at))
-  if crowns.trunk_at(@motion.at, @lane) is some(tree) { @bounce_off(tree, air.tick) }
+  if crowns.trunk_hit(from, @motion.at, @lane) is some(tree) { @bounce_off(tree, from, air.tick) }
 
   column = forest.column_at(@motion.at.x) else return :blown_away
   if @motion.at.y <= 0.0 { return :landed(Spot { column, lane: @lane }) }
@@ -131,8 +132,8 @@ fn Seed.soak(edit self) {
 }
 
 // The first knock snaps off half of the wing, so the seed tumbles down near the tree's foot.
-fn Seed.bounce_off(edit self, tree: Tree, tick: Int) {
-  side = if @motion.at.x < F64(tree.x) { -1.0 } else { 1.0 }
+fn Seed.bounce_off(edit self, tree: Tree, from: Vector, tick: Int) {
+  side = if from.x < F64(tree.x) { -1.0 } else { 1.0 }
   @motion.at.x = F64(tree.x) + side * crowns.trunk_radius(tree, @motion.at.y)
   @motion.velocity.x = side * @motion.velocity.x.abs() * 0.6
   if @knocked_at is not none { return }
