@@ -37,3 +37,11 @@ test "the kernel can be slid, and a tip can be pulled as far as the budget allow
   drag_on_specimen(tab, -88.0, -149.0)
   expect tab.texts(css("output")) == ["18 + kernel 2 = 20", "6 forward"]
 }
+
+test "a finger on the kernel slides it, even while another holds a tip" {
+  tab = open_tab("/")
+  tab.finger_down(css(".specimen"), 0.0, 0.0, finger: 1)
+  tab.finger_down(css(".specimen"), 88.0, 0.0, finger: 2)
+  tab.finger_move(css(".specimen"), 38.0, 0.0, finger: 1)
+  expect tab.texts(css("output")) == ["10 + kernel 10 = 20", "6 forward"]
+}
