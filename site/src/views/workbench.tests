@@ -45,3 +45,21 @@ test "a finger on the kernel slides it, even while another holds a tip" {
   tab.finger_move(css(".specimen"), 38.0, 0.0, finger: 1)
   expect tab.texts(css("output")) == ["10 + kernel 10 = 20", "6 forward"]
 }
+
+test "each finger keeps what it took hold of, wherever and whenever another comes and goes" {
+  set_time_limit(5m)
+  seed = css(".specimen")
+  (from, to, wing, weight) = each(
+    (0.0, 38.0, "10 + kernel 10 = 20", "6 forward"),
+    (88.0, 119.0, "15 + kernel 5 = 20", "in the middle"),
+  )
+  (other_at, comes_first, stays) = (each(-88.0, -5.0), each(true, false), each(true, false))
+
+  tab = open_tab("/")
+  if comes_first { tab.finger_down(seed, other_at, 0.0, finger: 2) }
+  tab.finger_down(seed, from, 0.0)
+  if not comes_first { tab.finger_down(seed, other_at, 0.0, finger: 2) }
+  if not stays { tab.finger_up(finger: 2) }
+  tab.finger_move(seed, to, 0.0)
+  expect tab.texts(css("output")) == [wing, weight]
+}
