@@ -16,17 +16,18 @@ fn per_notch(shape: Design) -> F64 { 0.72 * tip_of(shape) / F64(farthest_notch) 
 fn x_of(event: PointerEvent) -> F64 { (event.x / max(event.width, 1.0) - 0.5) * drawing_width }
 
 pub view Specimen(shape: Design, on.stretch: Share, on.slide: Notch) {
-  var grip: Grip? = none
+  // What each finger holds, by its pointer's id.
+  var grips = Map<Int, Grip>()
   live tip = tip_of(shape)
   live kernel = per_notch(shape) * F64(shape.balance)
   live radius = 4.6 * F64(shape.kernel).sqrt()
 
-  fn grab(x: F64) {
-    @grip = if (x - @kernel).abs() < (x.abs() - @tip).abs() { :kernel } else { :tip }
+  fn grab(pointer: Int, x: F64) {
+    @grips[pointer] = if (x - @kernel).abs() < (x.abs() - @tip).abs() { :kernel } else { :tip }
   }
 
-  fn drag_to(x: F64) {
-    held = @grip else return
+  fn drag_to(pointer: Int, x: F64) {
+    held = @grips.get(pointer) else return
     match held {
       :tip => on.stretch(
         ((x.abs() - stub) / per_share).round().to_int_clamped(smallest_share, largest_share)
@@ -41,10 +42,10 @@ pub view Specimen(shape: Design, on.stretch: Share, on.slide: Notch) {
     viewBox="-150 -42 300 96"
     role="img"
     aria-label="The seed that you're shaping"
-    on.pointerdown={grab(x_of(event))}
-    on.pointermove={drag_to(x_of(event))}
-    on.pointerup={@grip = none}
-    on.pointercancel={@grip = none}
+    on.pointerdown={grab(event.id, x_of(event))}
+    on.pointermove={drag_to(event.id, x_of(event))}
+    on.pointerup={_ = @grips.swap_remove(event.id)}
+    on.pointercancel={_ = @grips.swap_remove(event.id)}
   >
     <Wing tip={@tip} kernel={@kernel}/>
     <circle class="kernel" cx={@kernel} r={@radius}/>
