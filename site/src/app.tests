@@ -165,6 +165,7 @@ test "the scoreboard accounts for every seed, and a tree that's told to rest rel
   expect without_commas(tab, "tbody tr > *")[..9]
     == ["Poppy", "0", "0", "0", "0", "0", "1000", "–", "–"]
 
+  columns = tab.bounding_boxes(css("thead th")).map(box => box.x)
   tab.click("Keep shaking")
   pass_time(tab, 25s)
   var game = game_after(24 * 60 + 45, keeps_shaking: false)
@@ -177,6 +178,8 @@ test "the scoreboard accounts for every seed, and a tree that's told to rest rel
   expect without_commas(tab, "tbody tr > *") == game.contest.flocks.flat_map(flock => row_of(flock))
   best = game.contest.flocks.map(flock => flock.tally.points).max() else 0
   expect without_commas(tab, ".best") == ["{best}"]
+  expect tab.bounding_boxes(css("thead th")).map(box => box.x) == columns
+  expect not tab.overflows_horizontally(css("tbody tr > *"))
 }
 
 fn tap_at(tab: BrowserTab, x: F64, y: F64) {

@@ -5,9 +5,10 @@ small { color: var(--muted-foreground); font-size: 0.85em; }
 .best { color: var(--primary); }
 .best::before { content: "★ "; }
 
-/* The columns mustn't shift as the numbers grow. */
-.scoreboard :global(table) { width: 100%; min-width: 32rem; table-layout: fixed; font-size: 0.93em; }
+/* The columns keep still as the numbers grow, until a figure would otherwise be cut short. */
+.scoreboard :global(table) { width: 100%; min-width: 32rem; table-layout: auto; font-size: 0.93em; }
 .scoreboard :global(:is(th, td)) { height: 1.65rem; padding: 0 0.2rem; white-space: nowrap; }
+.scoreboard :global(th) { width: 10.28%; }
 .scoreboard :global(th:nth-child(-n + 2)) { width: 14%; }
 .scoreboard :global(th button) { min-height: 0; padding-block: 0; gap: 0; }
 
