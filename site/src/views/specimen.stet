@@ -42,7 +42,7 @@ pub view Specimen(shape: Design, on.stretch: Share, on.slide: Notch) {
     viewBox="-150 -42 300 96"
     role="img"
     aria-label="The seed that you're shaping"
-    on.pointerdown={grab(event.id, x_of(event))}
+    on.pointerdown={if event.button == 0 { grab(event.id, x_of(event)) }}
     on.pointermove={drag_to(event.id, x_of(event))}
     on.pointerup={_ = @grips.swap_remove(event.id)}
     on.pointercancel={_ = @grips.swap_remove(event.id)}

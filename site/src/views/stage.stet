@@ -24,7 +24,7 @@ pub view Stage() {
       tabindex="0"
       class.shakable={@is_over_mother}
       on.mount={exhibit.draw_on(element)}
-      on.pointerdown={@pointers.press(event)}
+      on.pointerdown={if event.button == 0 { @pointers.press(event) }}
       on.pointermove={
         @is_over_mother = is_on_mother(event)
         if @pointers.move(event) is some(motion) { lookout.drag(motion, event.width, event.height) }
