@@ -174,6 +174,7 @@ test "the scoreboard accounts for every seed, and a tree that's told to rest rel
     expect game.contest.air.tick < 26 * 60
   }
 
+  expect tab.count(css(".tape .playing:nth-child({game.contest.air.tick / 60 + 1})")) == 1
   expect game.contest.ledger.blown_away > 0
   expect without_commas(tab, "tbody tr > *") == game.contest.flocks.flat_map(flock => row_of(flock))
   best = game.contest.flocks.map(flock => flock.tally.points).max() else 0
@@ -228,6 +229,36 @@ test "following a seed brings the camera close to it, and the signs come back wi
   expect tab.texts(css(".ruler"))[..3] == ["20 m", "0 m", "20 m"]
   zero = tab.bounding_boxes(css(".ruler"))[1]
   expect (zero.x + zero.width / 2.0 - 1140.0 * 30.0 / 160.0).abs() < 3.0
+}
+
+// Where the ruler's 60 m mark is, and how far it is to the next, in pixels.
+fn ruler_of(tab: BrowserTab) -> (F64, F64) {
+  marks = tab.bounding_boxes(css(".ruler")).map(box => box.x + box.width / 2.0)
+  (marks[4].round(), (marks[5] - marks[4]).round())
+}
+
+test "the mouse and the keys can each zoom in and look around" {
+  set_time_limit(20m)
+  tab = open_forest()
+  tab.set_gpu_drawing(false)
+  whole = ruler_of(tab)
+  tab.scroll_by(css("canvas"), 0.0, -400.0)
+  (place, spacing) = ruler_of(tab)
+  expect spacing > whole.1 * 1.2
+
+  tab.point_at(css("canvas"), 600.0, 300.0)
+  tab.pointer_down()
+  tab.point_at(css("canvas"), 650.0, 300.0)
+  tab.pointer_up()
+  expect ruler_of(tab) == (place + 50.0, spacing)
+
+  // An arrow moves by a tenth of the picture.
+  tab.press_in(css("canvas"), "right")
+  expect ruler_of(tab) == (place + 50.0 - 114.0, spacing)
+  tab.press("0")
+  expect ruler_of(tab) == whole
+  tab.press("+")
+  expect ruler_of(tab).1 > whole.1 * 1.2
 }
 
 // Whether there's a line at the stroke's middle that has more red in it than the air around it.

@@ -5,7 +5,8 @@ test "a tree's leaves fill seven lanes, and its trunk three" {
   lanes = List.filled_by(forest.lane_count, lane => lane)
   expect lanes.filter(lane => is_in_leaves(clumps_of(pine)[0].center, lane))
     == [7, 8, 9, 10, 11, 12, 13]
-  expect lanes.filter(lane => trunk_hit(vec2(155.0, 1.0), vec2(155.8, 1.0), lane) == pine) == [9, 10, 11]
+  expect lanes.filter(lane => trunk_hit(vec2(155.0, 1.0), vec2(155.8, 1.0), lane) == pine)
+    == [9, 10, 11]
 }
 
 test "leaves reach as far as the clump that's drawn, and there's a gap beyond it" {
