@@ -113,13 +113,14 @@ fn Game.hue_for(self, slot: Slot, design: Design) -> Hue {
   flown = @contest.flocks[slot].entry
   if design == flown.design { return flown.hue }
   free = @spares.filter(hue => @bench.is_free(hue, slot))
-  proof has_a_free_hue(@bench, slot, @contest.lineup())
-  prove not free.is_empty()
   own = free.first_where(hue => @carpet.has_layer_for(Entry { hue, design }))
+
+  // No claim needs this step, but it shows that no child can reach the panic.
+  prove not free.is_empty() by { has_a_free_hue(@bench, slot, @contest.lineup()) }
   own else free.first() else panic("three other designs can't hold all four spare colors")
 }
 
-// The round and the other three designs hold seven colors at most, so a reshaping never panics.
+// The round and the other three designs hold seven of the eight colors at most.
 proof fn has_a_free_hue(shapes: Bench, slot: Slot, round: [Entry]) {
   require round.size == 4
   claim any hue: Hue { shapes.is_free(hue, slot) and not has_hue(round, hue) }
