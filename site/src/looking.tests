@@ -4,9 +4,10 @@ import vectors { vec3 }
 import ./rules/entry { Hue }
 import ./rules/game { Game }
 
-pub fn open_forest() -> BrowserTab {
+pub fn open_forest(is_drawing: Bool = true) -> BrowserTab {
   tab = open_blank_tab()
   tab.add_gpu()
+  tab.set_gpu_drawing(is_drawing)
   tab.resize(1140, 780)
   tab.visit("/")
   wait(50ms)
