@@ -4,6 +4,7 @@ import gpu
 import graphics
 import ./draw/picture { Picture }
 import ./lookout
+import ./quarry
 import ./report { Report }
 import ./rules/bench { Slot }
 import ./rules/design { Design, Notch, Share }
@@ -101,5 +102,5 @@ pub fn keep_shaking(is_on: Bool) {
 }
 
 pub fn follow_a_seed() {
-  lookout.follow_one_of(@game.contest.flocks[@slot], @game.contest.air.tick)
+  if quarry.pick(@game, @slot) is some(seed) { lookout.follow(seed) }
 }

@@ -4,14 +4,10 @@ import vectors { vec2 }
 import extra/gestures { Motion }
 import ./draw/camera { Camera }
 import ./draw/trails
+import ./quarry { Quarry }
 import ./rules/contest { Contest }
-import ./rules/entry { Entry }
-import ./rules/flock { Flock }
 
 const following_height: F32 = 20
-
-// The seed was last seen at this `tick` and `place`.
-pub data Quarry { entry: Entry, number: Int, tick: Int, place: Vec2 }
 
 type Gaze = free | following(Quarry) | returning
 
@@ -33,17 +29,7 @@ pub fn drag(motion: Motion, width: F64, height: F64) {
 
 pub fn pull_back() { @gaze = :returning }
 
-// Picks a seed with a ribbon that's high up, so that it has far to go, and near, so that it shows.
-pub fn follow_one_of(copies: Flock, tick: Int) {
-  tracers = copies.seeds.filter(seed => trails.is_tracer(seed))
-  best = tracers.max_by(seed => seed.motion.at.y + F64(seed.lane)) else return
-  @gaze = :following(Quarry {
-    entry: copies.entry,
-    number: best.number,
-    tick,
-    place: trails.place_of(best),
-  })
-}
+pub fn follow(quarry: Quarry) { @gaze = :following(quarry) }
 
 // Finds the seed that's being followed, unless it has come down or a new round has rewound the
 // clock. This is apart from `keep_up`, since a function that changes a var would get a copy of

@@ -1,6 +1,7 @@
 // The little that the controls show of a game. Views that read the game itself would be worked out
 // again on every frame.
-import ./draw/trails
+import ./quarry
+import ./rules/bench { Slot }
 import ./rules/entry { Entry, Hue }
 import ./rules/flight { ticks_per_second }
 import ./rules/flock { Reach, reach_of }
@@ -8,11 +9,13 @@ import ./rules/game { Game }
 import ./rules/tally { Tally }
 import ./rules/wind { Recording }
 
-pub data Progress { hue: Hue, tally: Tally, reach: Reach?, can_follow: Bool }
+pub data Progress { hue: Hue, tally: Tally, reach: Reach? }
 
-// `lineup` is what's on the bench, and `round` is how the designs that last flew are doing.
+// `lineup` and `can_follow` are about what's on the bench, and `round` is how the designs that last
+// flew are doing.
 pub data Report {
   lineup: List<Entry>,
+  can_follow: List<Bool>,
   round: List<Progress>,
   ledger: Tally,
   recording: Recording,
@@ -27,6 +30,9 @@ pub fn Report.new(game: Game) -> Report {
   claim result.recording == game.contest.air.recording and result.can_shake == game.can_shake()
   claim result.has_new_designs == game.has_new_designs()
     and result.keeps_shaking == game.keeps_shaking
+  claim every slot: Slot {
+    result.can_follow[slot] == (quarry.pick(game, slot) is not none)
+  }
 
   // A row belongs to the design that flew, even while another is being shaped in its place.
   claim result.round.size == 4
@@ -36,11 +42,11 @@ pub fn Report.new(game: Game) -> Report {
 
   Report {
     lineup: game.bench.lineup(),
+    can_follow: List.filled_by(bench.slot_count, slot => quarry.pick(game, slot) is not none),
     round: game.contest.flocks.map(copies => Progress {
       hue: copies.entry.hue,
       tally: copies.tally,
       reach: reach_of(copies.landings),
-      can_follow: copies.seeds.any(seed => trails.is_tracer(seed)),
     }),
     ledger: game.contest.ledger,
     recording: game.contest.air.recording,

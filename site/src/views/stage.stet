@@ -51,7 +51,7 @@ pub view Stage() {
 }
 
 view Buttons() {
-  live can_follow = exhibit.summary.round[exhibit.slot].can_follow
+  live can_follow = exhibit.summary.can_follow[exhibit.slot]
 
   <div class="buttons">
     if lookout.is_close {

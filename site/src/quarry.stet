@@ -1,0 +1,34 @@
+// Which seed the camera follows.
+import shading { Vec2 }
+import ./draw/trails
+import ./rules/bench { Slot }
+import ./rules/entry { Entry }
+import ./rules/game { Game }
+
+// The seed was last seen at this `tick` and `place`.
+pub data Quarry { entry: Entry, number: Int, tick: Int, place: Vec2 }
+
+// Picks a seed with a ribbon that's high up, so that it has far to go, and near, so that it shows.
+pub fn pick(game: Game, slot: Slot) -> Quarry? {
+  // A child is only ever shown a seed of the very design and color that's on their tab.
+  claim if result is some(quarry) {
+    quarry.entry == game.bench.entry(slot) and any flock in game.contest.flocks {
+      flock.entry == quarry.entry and any seed in flock.seeds { seed.number == quarry.number }
+    }
+  }
+
+  // There's one to follow whenever that design has a seed with a ribbon in this round.
+  claim (result is not none) == any flock in game.contest.flocks {
+    flock.entry == game.bench.entry(slot) and any seed in flock.seeds { trails.is_tracer(seed) }
+  }
+
+  copies = game.contest.flocks[slot]
+  tracers = copies.seeds.filter(seed => trails.is_tracer(seed))
+  best = try tracers.max_by(seed => seed.motion.at.y + F64(seed.lane))
+  Quarry {
+    entry: copies.entry,
+    number: best.number,
+    tick: game.contest.air.tick,
+    place: trails.place_of(best),
+  }
+}
