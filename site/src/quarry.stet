@@ -23,6 +23,7 @@ pub fn pick(game: Game, slot: Slot) -> Quarry? {
   }
 
   copies = game.contest.flocks[slot]
+  if copies.entry != game.bench.entry(slot) { return none }
   tracers = copies.seeds.filter(seed => trails.is_tracer(seed))
   best = try tracers.max_by(seed => seed.motion.at.y + F64(seed.lane))
   Quarry {
