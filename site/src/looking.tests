@@ -24,6 +24,13 @@ pub fn pass_time(tab: BrowserTab, time: Duration) {
   wait(50ms)
 }
 
+// Draws the next frame, for a tab that isn't drawing.
+pub fn draw_once(tab: BrowserTab) {
+  tab.set_gpu_drawing(true)
+  wait(34ms)
+  tab.set_gpu_drawing(false)
+}
+
 // The color at a place in meters, while the whole forest is in view. That's 160 meters wide, and
 // goes down to 22 below the back of the ground.
 pub fn color_at(tab: BrowserTab, x: F64, y: F64) -> TestColor {
