@@ -1,5 +1,7 @@
 // Tests of the button that follows a seed, and of what it shows.
+import math { tau }
 import test_tabs { BrowserTab, TestColor, css, role, wait }
+import ./rules/entry { Hue }
 import ./looking { draw_once, looks_like, open_forest }
 
 with test_tabs
@@ -35,4 +37,28 @@ test "four seconds in, the followed Poppy seed shows at the middle of its ring" 
   tab.click("Follow a seed")
   draw_once(tab)
   expect looks_like(color_in_ring(tab, 0.0, 0.0), :poppy)
+}
+
+test "any design's followed seed is the one bright thing in its ring, near or far, in a full air" {
+  set_time_limit(20m)
+  tab = open_forest(is_drawing: false)
+  for _ in 0..2 { tab.click("Shake the tree") }
+
+  // The camera starts far off, and closes in as the seeds leave the crown.
+  for hue in Hue.all[..4] {
+    wait(700ms)
+    tab.click(role(:tab, hue.title))
+    tab.click("Follow a seed")
+    draw_once(tab)
+    expect looks_like(color_in_ring(tab, 0.0, 0.0), hue)
+
+    // Its own wing may reach two of these.
+    around = List.filled_by(8, k => {
+      angle = F64(k) * tau / 8.0
+      color_in_ring(tab, 0.75 * angle.cos(), 0.75 * angle.sin())
+    })
+
+    bright = around.filter(color => max(color.r, max(color.g, color.b)) > 110)
+    expect bright.size <= 2
+  }
 }
