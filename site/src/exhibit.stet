@@ -52,7 +52,7 @@ task animate {
     graphics.resize_to_display(canvas)
     aspect = F32(max(canvas.width, 1)) / F32(max(canvas.height, 1))
     lookout.keep_up(lookout.sighting(@game.contest), aspect, F32(seconds))
-    picture.draw(canvas, @game, lookout.lens)
+    picture.draw(canvas, @game, lookout.lens, lookout.followed)
   }
 }
 

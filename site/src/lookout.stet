@@ -1,9 +1,7 @@
 // Where the viewer is looking: wherever they've dragged the picture, or along with one seed.
-import shading { Vec2 }
 import vectors { vec2 }
 import extra/gestures { Motion }
 import ./draw/camera { Camera }
-import ./draw/trails
 import ./quarry { Quarry }
 import ./rules/contest { Contest }
 
@@ -14,7 +12,7 @@ type Gaze = free | following(Quarry) | returning
 pub var lens = Camera {}
 var gaze = Gaze.free
 
-pub live followed: Vec2? = if @gaze is :following(quarry) { quarry.place } else { none }
+pub live followed: Quarry? = if @gaze is :following(quarry) { quarry } else { none }
 pub live is_close = @lens.size().y < overview(@lens).size().y - 1
 
 fn overview(current: Camera) -> Camera { Camera { height: 9999, aspect: current.aspect } }
@@ -38,15 +36,18 @@ pub fn sighting(latest: Contest) -> Quarry? {
   :following(quarry) = @gaze else return none
   if latest.air.tick < quarry.tick { return none }
   copies = try latest.flocks.first_where(it => it.entry == quarry.entry)
-  place = trails.place_of(try copies.seeds.first_where(seed => seed.number == quarry.number))
-  Quarry { ..quarry, tick: latest.air.tick, place }
+  seed = try copies.seeds.first_where(it => it.number == quarry.seed.number)
+  Quarry { ..quarry, seed, tick: latest.air.tick }
 }
 
 pub fn keep_up(seen: Quarry?, aspect: F32, seconds: F32) {
   @lens.aspect = aspect
   if seen is some(quarry) {
     @gaze = :following(quarry)
-    @lens.approach(Camera { center: quarry.place, height: following_height, aspect }, seconds * 2.5)
+    @lens.approach(
+      Camera { center: quarry.place(), height: following_height, aspect },
+      seconds * 2.5,
+    )
   } else if @gaze != :free {
     @gaze = :returning
     @lens.approach(overview(@lens), seconds * 2.5)

@@ -4,16 +4,22 @@ import ./draw/trails
 import ./rules/bench { Slot }
 import ./rules/entry { Entry }
 import ./rules/game { Game }
+import ./rules/seed { Seed }
 
-// The seed was last seen at this `tick` and `place`.
-pub data Quarry { entry: Entry, number: Int, tick: Int, place: Vec2 }
+// `seed` is as it was last seen, at this `tick`.
+pub data Quarry { entry: Entry, seed: Seed, tick: Int }
+
+// The ring round the seed has this radius, as a part of the picture's height.
+pub const ring_radius: F32 = 0.065
+
+pub fn Quarry.place(self) -> Vec2 { trails.place_of(@seed) }
 
 // Picks a seed with a ribbon that's high up, so that it has far to go, and near, so that it shows.
 pub fn pick(game: Game, slot: Slot) -> Quarry? {
   // A child is only ever shown a seed of the very design and color that's on their tab.
   claim if result is some(quarry) {
     quarry.entry == game.bench.entry(slot) and any flock in game.contest.flocks {
-      flock.entry == quarry.entry and any seed in flock.seeds { seed.number == quarry.number }
+      flock.entry == quarry.entry and any seed in flock.seeds { seed.number == quarry.seed.number }
     }
   }
 
@@ -26,10 +32,5 @@ pub fn pick(game: Game, slot: Slot) -> Quarry? {
   if copies.entry != game.bench.entry(slot) { return none }
   tracers = copies.seeds.filter(seed => trails.is_tracer(seed))
   best = try tracers.max_by(seed => seed.motion.at.y + F64(seed.lane))
-  Quarry {
-    entry: copies.entry,
-    number: best.number,
-    tick: game.contest.air.tick,
-    place: trails.place_of(best),
-  }
+  Quarry { entry: copies.entry, seed: best, tick: game.contest.air.tick }
 }

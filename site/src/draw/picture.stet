@@ -2,6 +2,7 @@
 import browser
 import graphics { Frame, RenderPass }
 import shading { black }
+import ../quarry { Quarry }
 import ../rules/forest { Tree }
 import ../rules/game { Game }
 import ../rules/seed
@@ -45,7 +46,13 @@ pub fn Picture.step(edit self, game: Game, seconds: F64) {
   if @time > clock_period { (@time, @drift) = (0.0, 0.0) }
 }
 
-pub fn Picture.draw(self, canvas: HTMLCanvasElement, game: Game, camera: Camera) {
+pub fn Picture.draw(
+  self,
+  canvas: HTMLCanvasElement,
+  game: Game,
+  camera: Camera,
+  followed: Quarry?,
+) {
   frame = Frame(canvas)
   scene = Scene {
     light: @light,
@@ -70,6 +77,7 @@ pub fn Picture.draw(self, canvas: HTMLCanvasElement, game: Game, camera: Camera)
     strokes.draw(edit pass, scene, wisps.streaks(game.contest.air, @time))
     strokes.draw(edit pass, scene, @trails.ribbons)
     @draw_lanes(edit pass, scene, game)
+    if followed is some(quarry) { seeds.draw_followed(edit pass, scene, quarry, camera) }
   })
 }
 

@@ -4,14 +4,17 @@ import graphics { RenderPass }
 import shading {
   Quad, Rgb, Rgba, Vec2, abs, direction, saturate, sin, smoothstep, sqrt, srgb, vec2,
 }
+import ../quarry { Quarry, ring_radius }
 import ../rules/design { farthest_notch }
 import ../rules/entry { Entry }
 import ../rules/forest
 import ../rules/game { Game }
 import ../rules/seed { Seed }
+import ./camera { Camera }
 import ./scene { Scene, project }
 
 const ripe_per_design = 22
+const shadow_color = srgb(0x0c1c30)
 
 // A seed is drawn about twice the size that it flies at, so that it shows from across the forest.
 // `half_length` is in meters, and the kernel's place and radius are parts of that.
@@ -101,6 +104,32 @@ pub fn Swarm.draw(self, edit pass: RenderPass, scene: Scene, from: F32, to: F32)
       (pixel.uv * 2 - 1) * margins,
     ),
   )
+}
+
+// The seed that's being followed is drawn again over everything, on a shadow that fills its ring.
+// It keeps its size in the ring, however far off the camera is.
+pub fn draw_followed(edit pass: RenderPass, scene: Scene, quarry: Quarry, camera: Camera) {
+  radius = ring_radius * camera.size().y
+  pass.draw_quads(
+    gpu.Buffer.of([quarry.place()]),
+    :alpha,
+    middle => Quad.square(middle, radius),
+    (pixel, middle) => {
+      outside = (pixel.position_2d() - middle).length() - radius
+      shadow_color.with_alpha(0.95 * scene.cover(outside))
+    },
+  )
+
+  (look, motion) = (Look(quarry.entry), quarry.seed.motion)
+  lane = F32(quarry.seed.lane)
+  alone = Swarm {
+    looks: gpu.Buffer.of([Look { ..look, half_length: look.half_length * radius }]),
+    sprites: gpu.Buffer.of([
+      Sprite { at: motion.at.to_f32(), heading: motion.heading.to_f32(), lane, look: 0 },
+    ]),
+  }
+
+  alone.draw(edit pass, scene, lane, lane + 1)
 }
 
 // How far a seed's quad reaches along it and across it, in half lengths.

@@ -2,6 +2,7 @@
 // ring round the seed that's being followed.
 import shading { vec2 }
 import ../lookout
+import ../quarry
 import ../rules/forest { mother }
 import ../rules/tally
 
@@ -13,7 +14,9 @@ pub view Signs() {
   for x in mother.x % 20..forest.width by 20 {
     <Sign class="ruler" x={F32(x)} y={-20.6}>"{(x - mother.x).abs()} m"</Sign>
   }
-  if lookout.followed is some(place) { <Sign class="ring" x={place.x} y={place.y}>""</Sign> }
+  if lookout.followed?.place() is some(place) {
+    <Sign class="ring" x={place.x} y={place.y} style.height="{quarry.ring_radius * 200}%">""</Sign>
+  }
 }
 
 view Sign(x: F32, y: F32, children: view(), ...span) {
