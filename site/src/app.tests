@@ -176,6 +176,7 @@ test "the scoreboard accounts for every seed, and a tree that's told to rest rel
 
   expect tab.count(css(".tape .playing:nth-child({game.contest.air.tick / 60 + 1})")) == 1
   expect game.contest.ledger.blown_away > 0
+  expect tab.texts(css("tbody tr > :last-child"))[1] == "130+ m"
   expect without_commas(tab, "tbody tr > *") == game.contest.flocks.flat_map(flock => row_of(flock))
   best = game.contest.flocks.map(flock => flock.tally.points).max() else 0
   expect without_commas(tab, ".best") == ["{best}"]
