@@ -3,7 +3,7 @@ import ./draw/strokes { Stroke }
 import ./draw/trails { Trails }
 import ./draw/wisps
 import ./rules/entry { Hue }
-import ./rules/flock { Flock, reach_of }
+import ./rules/flock { Flock, usual_of }
 import ./rules/game { Game }
 import ./rules/seed { Seed }
 import ./looking { color_at, color_in_lane, game_after, looks_like, open_forest, pass_time }
@@ -139,7 +139,9 @@ fn ledger_of(game: Game) -> Text {
 }
 
 fn row_of(flock: Flock) -> List<Text> {
-  (tally, reach) = (flock.tally, reach_of(flock.landings) else panic("some have landed"))
+  tally = flock.tally
+  usual = usual_of(flock.landings) else panic("some have landed")
+  longest = flock.longest() else panic("some have landed")
   counts: List<Int> = [
     tally.points,
     tally.sunlit,
@@ -150,7 +152,7 @@ fn row_of(flock: Flock) -> List<Text> {
   ]
   ["{flock.entry.hue.title}"]
     + counts.map(count => "{count}")
-    + ["{reach.usual} m", "{reach.farthest} m"]
+    + ["{usual} m", "{longest.meters}{if longest.is_crossing { "+" } else { "" }} m"]
 }
 
 fn without_commas(tab: BrowserTab, selector: Str) -> List<Text> {
@@ -182,6 +184,9 @@ test "the scoreboard accounts for every seed, and a tree that's told to rest rel
   expect without_commas(tab, ".best") == ["{best}"]
   expect tab.bounding_boxes(css("thead th")).map(box => box.x) == columns
   expect not tab.overflows_horizontally(css("tbody tr > *"))
+
+  tab.click("Longest")
+  expect tab.texts(css("tbody tr > :last-child")) == ["45 m", "66 m", "113 m", "130+ m"]
 }
 
 fn tap_at(tab: BrowserTab, x: F64, y: F64) {

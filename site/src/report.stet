@@ -4,12 +4,12 @@ import ./quarry
 import ./rules/bench { Slot }
 import ./rules/entry { Entry, Hue }
 import ./rules/flight { ticks_per_second }
-import ./rules/flock { Reach, reach_of }
+import ./rules/flock { Reach, usual_of }
 import ./rules/game { Game }
 import ./rules/tally { Tally }
 import ./rules/wind { Recording }
 
-pub data Progress { hue: Hue, tally: Tally, reach: Reach? }
+pub data Progress { hue: Hue, tally: Tally, usual: Int?, longest: Reach? }
 
 // `lineup` and `can_follow` are about what's on the bench, and `round` is how the designs that last
 // flew are doing.
@@ -37,7 +37,9 @@ pub fn Report.new(game: Game) -> Report {
   // A row belongs to the design that flew, even while another is being shaped in its place.
   claim result.round.size == 4
   claim every row, copies in game.contest.flocks {
-    result.round[row].hue == copies.entry.hue and result.round[row].tally == copies.tally
+    result.round[row].hue == copies.entry.hue
+      and result.round[row].tally == copies.tally
+      and result.round[row].longest == copies.longest()
   }
 
   Report {
@@ -46,7 +48,8 @@ pub fn Report.new(game: Game) -> Report {
     round: game.contest.flocks.map(copies => Progress {
       hue: copies.entry.hue,
       tally: copies.tally,
-      reach: reach_of(copies.landings),
+      usual: usual_of(copies.landings),
+      longest: copies.longest(),
     }),
     ledger: game.contest.ledger,
     recording: game.contest.air.recording,

@@ -1,23 +1,26 @@
 // All the copies of one design that have been released in a round.
 import ./entry { Entry }
-import ./forest
+import ./forest { Column, Edge }
 import ./seed { Ending, Seed }
 import ./tally { Tally }
 import ./wind { Air }
 
-// `landings` counts the seeds on each column of ground, and `shaken_at` has the tick of each shake.
+// `landings` counts the seeds on each column of ground, and `crossings` those that blew out over
+// each edge. `shaken_at` has the tick of each shake.
 pub type Flock {
   pub readonly entry: Entry,
   pub readonly seeds: List<Seed> = [],
   pub readonly tally: Tally = Tally(),
   pub readonly landings: List<Int>,
+  pub readonly crossings: List<Int> = [0, 0],
   pub readonly shaken_at: List<Int> = [],
 }
   // The seeds that the tally calls aloft are really there.
   claim @tally.aloft == @seeds.size
 
-  // So are the ones that it says have landed.
+  // So are the ones that it says have landed, or gone.
   claim @landings.size == forest.column_count and @landings.sum() == @tally.sunlit + @tally.shaded
+  claim @crossings.size == 2 and @crossings.sum() == @tally.blown_away
 
   // No copy is in the air twice over.
   claim every later, seed in @seeds {
@@ -34,6 +37,7 @@ pub fn Flock.release(edit self, count: Size, tick: Int) {
   claim @entry == old @entry and @shaken_at == old @shaken_at + [tick]
   claim @tally.released == old @tally.released + count
   claim @tally.points == old @tally.points and @landings == old @landings
+  claim @crossings == old @crossings
   claim identical(@seeds[..old @seeds.size], old @seeds)
   claim every k in 0..count {
     identical(@seeds[old @seeds.size + k], Seed(@entry.design, old @tally.released + k))
@@ -63,6 +67,11 @@ pub fn Flock.step(edit self, air: Air) -> List<Ending> {
       == (old @landings)[column] + result.count(it => it is :landed(spot) and spot.column == column)
   }
 
+  claim every side, count in @crossings {
+    count
+      == (old @crossings)[side] + result.count(it => it is :blown_away(edge) and Int(edge) == side)
+  }
+
   var endings = List<Ending>()
   for index in reverse 0..@seeds.size {
     invariant index <= @seeds.size
@@ -74,6 +83,7 @@ pub fn Flock.step(edit self, air: Air) -> List<Ending> {
     _ = @seeds.swap_remove(index)
     @tally.settle(ending, @entry.design.kernel)
     if ending is :landed(spot) { @landings[spot.column] += 1 }
+    if ending is :blown_away(edge) { @crossings[Int(edge)] += 1 }
     endings.push(ending)
   }
 
@@ -99,21 +109,83 @@ fn moved(take seed: Seed, air: Air) -> Moved {
   Moved { seed, ending }
 }
 
-// How far from the mother tree the landings are, in meters. Half of them are within `usual`.
-pub data Reach { usual: Int, farthest: Int }
+// Half of the landings are within this many meters of the mother tree. It's none until a seed has
+// landed.
+pub fn usual_of(landings: [Int]) -> Int? {
+  total = landings.sum()
+  if total == 0 { return none }
 
-// This is none until a seed has landed.
-pub fn reach_of(landings: [Int]) -> Reach? {
   var by_distance = List.filled(forest.width + 1, 0)
   for column, count in landings { by_distance[forest.meters_from_mother(column)] += count }
-  farthest = try by_distance.find_last_where(count => count > 0)
 
-  total = landings.sum()
   var usual = 0, within = by_distance[0]
   while within * 2 < total {
     usual += 1
     within += by_distance[usual]
   }
 
-  Reach { usual, farthest }
+  usual
 }
+
+// How far from the mother tree a seed got. One that blew out is measured to the edge that it
+// crossed.
+pub data Reach { meters: Int, is_crossing: Bool }
+
+// This is none until a seed has landed or blown out.
+pub fn Flock.longest(self) -> Reach? {
+  // No seed got farther than it says, and a crossing wins a tie.
+  claim every column: Column {
+    if @landings[column] > 0 {
+      result is some(best) and best.meters >= (column / 2 - 30).abs()
+    }
+  }
+
+  claim if @has_crossed(:right) { result == Reach { meters: 130, is_crossing: true } }
+  claim if @has_crossed(:left) {
+    result is some(best) and (best.meters > 30 or best == Reach { meters: 30, is_crossing: true })
+  }
+
+  // Some seed really did get that far.
+  claim if result is some(best) {
+    if best.is_crossing {
+      (best.meters == 30 and @has_crossed(:left)) or (best.meters == 130 and @has_crossed(:right))
+    } else {
+      any column: Column {
+        @landings[column] > 0 and best.meters == (column / 2 - 30).abs()
+      }
+    }
+  }
+
+  var longest = farthest_of(@landings).map(meters => Reach { meters, is_crossing: false })
+  for edge in [Edge.left, Edge.right] {
+    if @has_crossed(edge) and edge.meters >= (longest?.meters else 0) {
+      longest = Reach { meters: edge.meters, is_crossing: true }
+    }
+  }
+
+  longest
+}
+
+fn farthest_of(landings: [Int]) -> Int? {
+  proved require landings.size == forest.column_count
+  claim is_farthest(result, landings)
+
+  var farthest: Int? = none
+  for column, count in landings {
+    invariant is_farthest(farthest, landings[..column])
+
+    if count > 0 {
+      farthest = max(farthest else 0, forest.meters_from_mother(column))
+    }
+  }
+
+  farthest
+}
+
+spec fn is_farthest(farthest: Int?, landings: [Int]) -> Bool {
+  meters = farthest else return every count in landings { count <= 0 }
+  (every column, count in landings { count <= 0 or (column / 2 - 30).abs() <= meters })
+    and any column, count in landings { count > 0 and (column / 2 - 30).abs() == meters }
+}
+
+fn Flock.has_crossed(self, edge: Edge) -> Bool { @crossings[Int(edge)] > 0 }

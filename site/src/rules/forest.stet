@@ -64,6 +64,12 @@ fn find_clearings() -> List<Clearing> {
   found
 }
 
+// Where a seed can leave the forest, and how far that is from the mother tree.
+pub table Edge | meters: Meters {
+  left         | mother.x
+  right        | width - mother.x
+}
+
 // This is none beyond either edge of the forest.
 pub fn column_at(x: F64) -> Column? { Column.of(try (x * F64(columns_per_meter)).floor().to_int()) }
 

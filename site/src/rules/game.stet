@@ -256,7 +256,7 @@ pub fn Game.step(edit self) {
     match arrival.ending {
       :landed(spot) => @carpet.paint(arrival.entry, spot)
       :caught(at, lane) => @snags.push(Snag { entry: arrival.entry, at, lane })
-      :blown_away => {}
+      :blown_away(_) => {}
     }
   }
 

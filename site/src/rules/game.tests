@@ -285,7 +285,7 @@ test "whatever a child does, each design fares as its copies would have done alo
     expect tally.sunlit == multipliers.count(it => it > 0)
     expect tally.shaded == multipliers.count(it => it == 0)
     expect tally.caught == endings.count(it => it is some(:caught(_, _)))
-    expect tally.blown_away == endings.count(it => it == :blown_away)
+    expect tally.blown_away == endings.count(it => it is some(:blown_away(_)))
     expect tally.aloft == endings.count(it => it is none)
   }
 }

@@ -5,7 +5,7 @@ import vectors { vec2 }
 import ./crowns
 import ./design { Design }
 import ./flight { Build, Motion, Quirks, Vector }
-import ./forest { Lane, Spot, Tree }
+import ./forest { Edge, Lane, Spot, Tree }
 import ./wind { Air }
 
 // A shake works the seeds loose over this many ticks.
@@ -15,7 +15,7 @@ const dry_ticks = 45 * flight.ticks_per_second
 
 const mother_crown = crowns.clumps_of(forest.mother)
 
-pub type Ending = landed(Spot) | caught(at: Vector, lane: Lane) | blown_away
+pub type Ending = landed(Spot) | caught(at: Vector, lane: Lane) | blown_away(Edge)
 
 // A seed clings to its twig for `clinging` more ticks, and can slip through leaves for `slip` more
 // before they catch it. `knocked_at` is the tick when it first hit a trunk.
@@ -91,7 +91,7 @@ pub fn Seed.step(edit self, air: Air) -> Ending? {
       @motion.at.y <= 0.0 and @column_below() == spot.column and spot.lane == @lane
     some(:caught(at, lane)) =>
       identical(at, @motion.at) and lane == @lane and crowns.is_in_leaves(at, lane)
-    some(:blown_away) => @column_below() is none
+    some(:blown_away(edge)) => @column_below() is none and (edge == :left) == (@motion.at.x < 0.0)
     none => old @clinging > 0 or (@column_below() is not none and not @motion.at.y <= 0.0)
   }
 
@@ -112,7 +112,9 @@ pub fn Seed.step(edit self, air: Air) -> Ending? {
   @motion = @motion.after_tick(@build, air.at(@motion.at))
   if crowns.trunk_hit(from, @motion.at, @lane) is some(tree) { @bounce_off(tree, from, air.tick) }
 
-  column = forest.column_at(@motion.at.x) else return :blown_away
+  column = forest.column_at(@motion.at.x)
+    else return :blown_away(if @motion.at.x < 0.0 { :left } else { :right })
+
   if @motion.at.y <= 0.0 { return :landed(Spot { column, lane: @lane }) }
   if crowns.is_in_leaves(@motion.at, @lane) {
     if @slip == 0 { return :caught(@motion.at, @lane) }

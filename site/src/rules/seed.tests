@@ -113,9 +113,13 @@ test "leaves catch a seed that can't slip through them" {
   expect slippery.slip < 999 and slippery.motion.at.x > 83.0
 }
 
-test "a seed that leaves the forest has blown away" {
+test "a seed that leaves the forest has blown away, over the edge that it crossed" {
   var seed = glider_at(158.0, 30.0, 0)
-  expect finish(edit seed) == :blown_away
+  expect finish(edit seed) == :blown_away(:right)
+
+  seed = glider_at(0.1, 30.0, 0)
+  seed.motion.velocity.x = -12.0
+  expect finish(edit seed) == :blown_away(:left)
 }
 
 // Flies a seed high above the trees, and puts it back after each tick.

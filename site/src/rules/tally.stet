@@ -68,7 +68,7 @@ pub fn Tally.settle(edit self, ending: Ending, kernel: Share) {
   claim @released == old @released and @aloft == old @aloft - 1
   claim @sunlit == old @sunlit + one_if(is_sunny)
   claim @caught == old @caught + one_if(ending is :caught(_, _))
-  claim @blown_away == old @blown_away + one_if(ending is :blown_away)
+  claim @blown_away == old @blown_away + one_if(ending is :blown_away(_))
   claim @points == old @points + points_for(ending, kernel)
 
   @aloft -= 1
@@ -77,7 +77,7 @@ pub fn Tally.settle(edit self, ending: Ending, kernel: Share) {
     :landed(spot) if forest.is_sunlit(spot.column) => @sunlit += 1
     :landed(_) => @shaded += 1
     :caught(_, _) => @caught += 1
-    :blown_away => @blown_away += 1
+    :blown_away(_) => @blown_away += 1
   }
 }
 
@@ -87,7 +87,7 @@ pub spec fn Tally.has_counted(self, endings: [Ending], earlier: Tally) -> Bool {
   @sunlit - earlier.sunlit
       == endings.count(it => it is :landed(spot) and forest.is_sunlit(spot.column))
     and @caught - earlier.caught == endings.count(it => it is :caught(_, _))
-    and @blown_away - earlier.blown_away == endings.count(it => it is :blown_away)
+    and @blown_away - earlier.blown_away == endings.count(it => it is :blown_away(_))
 }
 
 spec fn one_if(condition: Bool) -> Int {

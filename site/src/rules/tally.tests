@@ -18,7 +18,7 @@ test "each ending is counted in its own place" {
   tally.settle(landed_at(100), 4)
   for _ in 0..2 { tally.settle(landed_at(30), 4) }
   for _ in 0..3 { tally.settle(:caught(seed.twig(0), 0), 4) }
-  for _ in 0..4 { tally.settle(:blown_away, 4) }
+  for _ in 0..4 { tally.settle(:blown_away(:right), 4) }
   expect tally
     == Tally { released: 15, aloft: 5, sunlit: 1, shaded: 2, caught: 3, blown_away: 4, points: 12 }
 }

@@ -5,6 +5,7 @@ import ../exhibit
 import ../report { Progress }
 import ../rules/entry { Hue }
 
+// The Longest column shows `longest`, and is sorted by `longest_rank`, which puts 30+ above 30.
 data Standing {
   hue: Hue,
   aloft: Int,
@@ -13,14 +14,15 @@ data Standing {
   caught: Int,
   blown_away: Int,
   usual: Int?,
-  farthest: Int?,
+  longest: Text,
+  longest_rank: Int?,
   points: Int,
 }
 
 Standing is fields.Fields
 
 fn Standing.new(progress: Progress) -> Standing {
-  (tally, reach) = (progress.tally, progress.reach)
+  (tally, longest) = (progress.tally, progress.longest)
   Standing {
     hue: progress.hue,
     aloft: tally.aloft,
@@ -28,8 +30,9 @@ fn Standing.new(progress: Progress) -> Standing {
     shaded: tally.shaded,
     caught: tally.caught,
     blown_away: tally.blown_away,
-    usual: reach?.usual,
-    farthest: reach?.farthest,
+    usual: progress.usual,
+    longest: in_meters(longest?.meters, or_more: longest?.is_crossing == true),
+    longest_rank: longest.map(it => it.meters * 2 + (if it.is_crossing { 1 } else { 0 })),
     points: tally.points,
   }
 }
@@ -46,7 +49,7 @@ pub view Scoreboard() {
     column("blown_away", "Gone", numeric: true),
     column("aloft", "Flying", numeric: true),
     column("usual", "Usual", numeric: true),
-    column("farthest", "Longest", numeric: true),
+    column("longest_rank", "Longest", numeric: true),
   ]
   live table = data_table.table(@standings, standing => standing.hue.name, @columns)
 
@@ -63,7 +66,7 @@ pub view Scoreboard() {
             {standing.points.with_commas()}
           </strong>
           "usual" => "{in_meters(standing.usual)}"
-          "farthest" => "{in_meters(standing.farthest)}"
+          "longest_rank" => "{standing.longest}"
           "sunlit" => "{standing.sunlit.with_commas()}"
           "shaded" => "{standing.shaded.with_commas()}"
           "caught" => "{standing.caught.with_commas()}"
@@ -76,7 +79,10 @@ pub view Scoreboard() {
   </section>
 }
 
-fn in_meters(distance: Int?) -> Text { distance.map(meters => "{meters} m") else "–" }
+fn in_meters(distance: Int?, or_more: Bool = false) -> Text {
+  meters = distance else return "–"
+  if or_more { "{meters}+ m" } else { "{meters} m" }
+}
 
 view Heading() {
   live released = exhibit.summary.round[0].tally.released
