@@ -6,7 +6,7 @@ import ./seed { Ending }
 import ./tally { Tally }
 import ./wind { Air, Recording }
 
-pub data Arrival { entry: Entry, ending: Ending }
+pub data Arrival { entry: Entry, recording: Recording, ending: Ending }
 
 // `shakes` has the tick of each shake in this round. `stragglers` are flocks of earlier rounds that
 // still have seeds aloft, and `ledger` counts the seeds of every round.
@@ -23,6 +23,9 @@ pub type Contest {
     flock.shaken_at == @shakes and flock.tally.released == @shakes.size * @seeds_per_shake
   }
 
+  // No design is ever flown through air of its own.
+  claim every flock in @flocks { flock.air == @air }
+
   // Starting a new round loses no seed that's in the air.
   claim @ledger.aloft == @flocks.sum(count_aloft) + @stragglers.sum(count_aloft)
 
@@ -32,7 +35,8 @@ pub fn Contest.new(seeds_per_shake: Size) -> Contest { Contest { seeds_per_shake
 
 pub fn Contest.lineup(self) -> List<Entry> { @flocks.map(flock => flock.entry) }
 
-// The recording is rewound, so a design that's kept meets the gusts that it met before.
+// The recording is rewound, so a design that's kept meets the gusts that it met before. The seeds
+// that are aloft go on in the air that they have.
 pub fn Contest.begin_round(edit self, lineup: [Entry], recording: Recording) {
   claim @air == Air { recording, tick: 0 } and @lineup() == lineup
   claim @ledger == old @ledger
@@ -40,7 +44,7 @@ pub fn Contest.begin_round(edit self, lineup: [Entry], recording: Recording) {
   claim @shakes.is_empty() and @seeds_per_shake == old @seeds_per_shake
   claim identical(@stragglers, old @stragglers + old @flocks)
 
-  @stragglers.append(replace(edit @flocks, lineup.map(entry => Flock(entry))))
+  @stragglers.append(replace(edit @flocks, lineup.map(entry => Flock(entry, recording))))
   @air = Air { recording, tick: 0 }
   @shakes = []
 }
@@ -52,7 +56,7 @@ pub fn Contest.shake(edit self) {
   claim @lineup() == old @lineup() and @air == old @air and @seeds_per_shake == old @seeds_per_shake
   claim identical(@stragglers, old @stragglers)
 
-  for edit flock in @flocks { flock.release(@seeds_per_shake, @air.tick) }
+  for edit flock in @flocks { flock.release(@seeds_per_shake) }
   @ledger.release(@flocks.size * @seeds_per_shake)
   @shakes.push(@air.tick)
 }
@@ -65,20 +69,17 @@ pub fn Contest.step(edit self) -> List<Arrival> {
   claim @lineup() == old @lineup() and @shakes == old @shakes
   claim @seeds_per_shake == old @seeds_per_shake
 
-  // No design is ever flown through air of its own.
-  claim before Flock.step(_, air) { air == old @air }
-
   // No flock misses a tick, whichever round it's from, and each ending goes to its own design.
-  claim identical(@flocks, (old @flocks).map(flock => flown(flock, old @air)))
+  claim identical(@flocks, (old @flocks).map(flock => flown(flock)))
   claim identical(
     @stragglers,
-    (old @stragglers).map(flock => flown(flock, old @air)).filter(flock => count_aloft(flock) > 0),
+    (old @stragglers).map(flock => flown(flock)).filter(flock => count_aloft(flock) > 0),
   )
   claim identical(result, old @next_arrivals())
   claim @ledger.has_counted(result.map(it => it.ending), old @ledger)
 
-  var arrivals = step_all(edit @flocks, @air)
-  arrivals.append(step_all(edit @stragglers, @air))
+  var arrivals = step_all(edit @flocks)
+  arrivals.append(step_all(edit @stragglers))
   @stragglers.retain(flock => count_aloft(flock) > 0)
   settle_all(edit @ledger, arrivals)
   @air.tick += 1
@@ -87,36 +88,38 @@ pub fn Contest.step(edit self) -> List<Arrival> {
 
 // The seeds whose journeys end at the next tick, from this round and from earlier ones.
 pub spec fn Contest.next_arrivals(self) -> [Arrival] {
-  arrivals_of(@flocks, @air) + arrivals_of(@stragglers, @air)
+  arrivals_of(@flocks) + arrivals_of(@stragglers)
 }
 
-spec fn arrivals_of(flocks: [Flock], air: Air) -> [Arrival] {
+spec fn arrivals_of(flocks: [Flock]) -> [Arrival] {
   flocks.flat_map(flock => {
-    endings_of(flock.seeds, air).map(ending => Arrival { entry: flock.entry, ending })
+    endings_of(flock.seeds, flock.air)
+      .map(ending => Arrival { entry: flock.entry, recording: flock.air.recording, ending })
   })
 }
 
 // A claim can't call a function that edits its argument, so this steps a copy.
-fn flown(take flock: Flock, air: Air) -> Flock {
-  _ = flock.step(air)
+fn flown(take flock: Flock) -> Flock {
+  _ = flock.step()
   flock
 }
 
-fn step_all(edit flocks: [Flock], air: Air) -> List<Arrival> {
+fn step_all(edit flocks: [Flock]) -> List<Arrival> {
   claim flocks.sum(count_aloft) + result.size == (old flocks).sum(count_aloft)
   claim every index, flock in flocks {
     flock.entry == (old flocks)[index].entry
+      and flock.air == Air { ..(old flocks)[index].air, tick: (old flocks)[index].air.tick + 1 }
       and flock.shaken_at == (old flocks)[index].shaken_at
       and flock.tally.released == (old flocks)[index].tally.released
   }
 
-  claim identical(flocks, (old flocks).map(flock => flown(flock, air)))
-  claim identical(result, arrivals_of(old flocks, air))
+  claim identical(flocks, (old flocks).map(flock => flown(flock)))
+  claim identical(result, arrivals_of(old flocks))
 
   var arrivals = List<Arrival>()
   for edit flock in flocks {
-    entry = flock.entry
-    arrivals.append(flock.step(air).map(ending => Arrival { entry, ending }))
+    (entry, recording) = (flock.entry, flock.air.recording)
+    arrivals.append(flock.step().map(ending => Arrival { entry, recording, ending }))
   }
 
   arrivals

@@ -43,3 +43,27 @@ test "seeds of an earlier round are counted in the ledger, and not in the new ro
   expect contest.ledger.released == 30 and contest.ledger.aloft == 0
   expect contest.stragglers.is_empty() and contest.flocks[0].tally == Tally()
 }
+
+type Ticks = Int where 0 <= it <= 400
+
+test "a shake's seeds end just as they would have if no new round had begun" (
+  recording: Recording,
+  later: List<(Ticks, Recording)>,
+) {
+  set_time_limit(5m)
+  var left_alone = Contest(5)
+  left_alone.begin_round([glider], recording)
+  left_alone.shake()
+
+  var interrupted = copy left_alone, arrivals = List<Arrival>()
+  for (ticks, next) in later {
+    for _ in 0..ticks { arrivals.append(interrupted.step()) }
+    interrupted.begin_round([spinner], next)
+    interrupted.shake()
+  }
+
+  arrivals.append(run_for(edit interrupted, 90))
+  expected = run_for(edit left_alone, 90)
+  expect expected.size == 5 and expected.all(it => it.recording == recording)
+  expect arrivals.filter(it => it.entry == glider) == expected
+}

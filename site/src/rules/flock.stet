@@ -3,12 +3,14 @@ import ./entry { Entry }
 import ./forest { Column, Edge }
 import ./seed { Ending, Seed }
 import ./tally { Tally }
-import ./wind { Air }
+import ./wind { Air, Recording }
 
-// `landings` counts the seeds on each column of ground, and `crossings` those that blew out over
-// each edge. `shaken_at` has the tick of each shake.
+// `air` is its own round's recording, which runs on for it after that round is over. `landings`
+// counts the seeds on each column of ground, and `crossings` those that blew out over each edge.
+// `shaken_at` has the tick of each shake.
 pub type Flock {
   pub readonly entry: Entry,
+  pub readonly air: Air,
   pub readonly seeds: List<Seed> = [],
   pub readonly tally: Tally = Tally(),
   pub readonly landings: List<Int>,
@@ -28,13 +30,13 @@ pub type Flock {
       and every earlier in 0..later { @seeds[earlier].number != seed.number }
   }
 
-pub fn Flock.new(entry: Entry) -> Flock {
-  Flock { entry, landings: List.filled(forest.column_count, 0) }
+pub fn Flock.new(entry: Entry, recording: Recording) -> Flock {
+  Flock { entry, air: Air { recording, tick: 0 }, landings: List.filled(forest.column_count, 0) }
 }
 
 // Seeds are numbered in the order of their release, so each shake has new ones.
-pub fn Flock.release(edit self, count: Size, tick: Int) {
-  claim @entry == old @entry and @shaken_at == old @shaken_at + [tick]
+pub fn Flock.release(edit self, count: Size) {
+  claim @entry == old @entry and @air == old @air and @shaken_at == old @shaken_at + [@air.tick]
   claim @tally.released == old @tally.released + count
   claim @tally.points == old @tally.points and @landings == old @landings
   claim @crossings == old @crossings
@@ -46,21 +48,22 @@ pub fn Flock.release(edit self, count: Size, tick: Int) {
   (design, first) = (@entry.design, @tally.released)
   @seeds.append(List.filled_by(count, k => Seed(design, first + k)))
   @tally.release(count)
-  @shaken_at.push(tick)
+  @shaken_at.push(@air.tick)
 }
 
 // Moves every seed on by one tick, and returns an ending for each one that's no longer aloft.
-pub fn Flock.step(edit self, air: Air) -> List<Ending> {
+pub fn Flock.step(edit self) -> List<Ending> {
   claim @seeds.size + result.size == old @seeds.size
   claim @entry == old @entry and @shaken_at == old @shaken_at
+  claim @air == Air { ..old @air, tick: old @air.tick + 1 }
   claim @tally.released == old @tally.released
   claim @tally.points
     == old @tally.points + result.sum(it => tally.points_for(it, @entry.design.kernel))
   claim @tally.has_counted(result, old @tally)
 
-  // Each seed is moved just once, through this air, and ends only as its own flight does.
-  claim identical(result, endings_of(old @seeds, air))
-  claim every seed in @seeds { flew_on_from(old @seeds, air, seed) }
+  // Each seed is moved just once, through its own air, and ends only as its own flight does.
+  claim identical(result, endings_of(old @seeds, old @air))
+  claim every seed in @seeds { flew_on_from(old @seeds, old @air, seed) }
 
   claim every column, count in @landings {
     count
@@ -72,6 +75,7 @@ pub fn Flock.step(edit self, air: Air) -> List<Ending> {
       == (old @crossings)[side] + result.count(it => it is :blown_away(edge) and Int(edge) == side)
   }
 
+  air = @air
   var endings = List<Ending>()
   for index in reverse 0..@seeds.size {
     invariant index <= @seeds.size
@@ -87,6 +91,7 @@ pub fn Flock.step(edit self, air: Air) -> List<Ending> {
     endings.push(ending)
   }
 
+  @air.tick += 1
   endings
 }
 

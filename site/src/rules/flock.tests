@@ -1,11 +1,9 @@
 import ./design { Design }
 
 test "every seed of a flock comes to one ending" {
-  var flock = Flock(Entry { hue: :gold, design: Design(12, 6) }), endings = List<Ending>()
-  flock.release(60, 0)
-  for tick in 0..90 * 60 {
-    endings.append(flock.step(Air { recording: :morning, tick }))
-  }
+  var flock = Flock(Entry { hue: :gold, design: Design(12, 6) }, :morning), endings = List<Ending>()
+  flock.release(60)
+  for _ in 0..90 * 60 { endings.append(flock.step()) }
 
   counted = flock.tally
   expect flock.seeds.is_empty() and endings.size == 60
@@ -17,13 +15,13 @@ test "every seed of a flock comes to one ending" {
 
 test "each shake releases new copies, even when the earlier ones have all come down" {
   design = Design(4, 3)
-  var flock = Flock(Entry { hue: :gold, design })
-  flock.release(2, 0)
-  flock.release(3, 0)
+  var flock = Flock(Entry { hue: :gold, design }, :morning)
+  flock.release(2)
+  flock.release(3)
   expect flock.seeds == [0, 1, 2, 3, 4].map(number => Seed(design, number))
 
-  for tick in 0..30 * 60 { _ = flock.step(Air { recording: :morning, tick }) }
-  flock.release(2, 30 * 60)
+  for _ in 0..30 * 60 { _ = flock.step() }
+  flock.release(2)
   expect flock.seeds == [Seed(design, 5), Seed(design, 6)]
 }
 
@@ -41,7 +39,12 @@ fn flock_with(columns: [Column], edges: [Edge] = []) -> Flock {
     crossings[Int(edge)] += 1
   }
 
-  Flock { ..Flock(Entry { hue: :gold, design: Design(12, 6) }), tally, landings, crossings }
+  Flock {
+    ..Flock(Entry { hue: :gold, design: Design(12, 6) }, :morning),
+    tally,
+    landings,
+    crossings,
+  }
 }
 
 fn landing(meters: Int) -> Reach { Reach { meters, is_crossing: false } }

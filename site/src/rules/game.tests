@@ -1,4 +1,5 @@
 import ./design { Notch, Share }
+import ./playing { fresh_game, wait_for_all }
 import ./seed { Ending, Seed }
 
 fn run_for(edit game: Game, seconds: Int) {
@@ -288,4 +289,16 @@ test "whatever a child does, each design fares as its copies would have done alo
     expect tally.blown_away == endings.count(it => it is some(:blown_away(_)))
     expect tally.aloft == endings.count(it => it is none)
   }
+}
+
+test "choosing another recording three seconds in changes nothing about where the seeds end" {
+  set_time_limit(5m)
+  var game = fresh_game()
+  run_for(edit game, 3)
+  game.play(:evening)
+  wait_for_all(edit game)
+
+  all = game.contest.ledger
+  expect (all.released, all.sunlit, all.shaded, all.caught, all.blown_away)
+    == (8000, 1699, 4495, 1295, 511)
 }
