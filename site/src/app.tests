@@ -6,7 +6,7 @@ import ./rules/entry { Hue }
 import ./rules/flock { Flock, usual_of }
 import ./rules/game { Game }
 import ./rules/seed { Seed }
-import ./looking { color_at, color_in_lane, game_after, looks_like, open_forest, pass_time }
+import ./looking { color_at, color_in_lane, draw_once, game_after, looks_like, open_forest, pass_time }
 
 with test_tabs
 
@@ -91,7 +91,7 @@ fn count_along(tab: BrowserTab, hue: Hue, from: F64, lane: Int, y: F64 = 0.0) ->
     .count(color => looks_like(color, hue))
 }
 
-test "landings paint a carpet where they fall, which outlasts a lost GPU and a new round" {
+test "landings paint their own recording's carpet, which outlasts a lost GPU and a new round" {
   set_time_limit(20m)
   tab = open_forest()
   expect count_along(tab, :violet, 53.0, 12) == 0
@@ -110,12 +110,23 @@ test "landings paint a carpet where they fall, which outlasts a lost GPU and a n
   pass_time(tab, 4s)
   expect count_along(tab, :violet, 53.0, 12) > 10
 
-  // Violet is retired, and another recording is played.
+  // Violet is retired, so none of it is flying. Its landings show only in the morning.
   tab.click("Violet")
   tab.type("Wing", "9")
-  tab.type("Recorded gusts", "Warm noon")
-  pass_time(tab, 1s)
-  expect count_along(tab, :violet, 53.0, 12) > 10
+  tab.click("Shake the tree")
+  snags = game_after(14 * 60).snags_in(:morning).filter(it => it.lane > 16 and it.entry.hue == :violet)
+  for (recording, is_shown) in [("Warm noon", false), ("Breezy morning", true)] {
+    tab.type("Recorded gusts", recording)
+    draw_once(tab)
+    paint = count_along(tab, :violet, 53.0, 12)
+    flowers = [1.0, 1.5, 2.0].sum(y => count_along(tab, :violet, 56.5, 0, y: y))
+    caught = snags.count(it => looks_like(color_in_lane(tab, it.at.x, it.at.y, it.lane), :violet))
+    if is_shown {
+      expect paint > 10 and flowers > 2 and caught > snags.size / 2
+    } else {
+      expect (paint, flowers, caught) == (0, 0, 0)
+    }
+  }
 }
 
 test "each design's seam in the soil is marked under its landings, and nowhere else" {
@@ -300,7 +311,7 @@ test "ribbons trail the gliders, caught seeds stay in the leaves, and more ripen
   gold = trails.ribbons.filter(it => it.color.r > 0.9 and it.color.g > 0.5 and 86 < it.from.x < 100)
   expect gold.size > 10 and gold.count(stroke => shows_line(tab, stroke)) > gold.size / 2
 
-  snags = game.snags.filter(snag => snag.lane > 16)
+  snags = game.snags_in(:morning).filter(snag => snag.lane > 16)
   expect snags.size > 10
     and snags.size / 2 < snags.count(snag => {
       looks_like(color_in_lane(tab, snag.at.x, snag.at.y, snag.lane), snag.entry.hue)

@@ -7,6 +7,7 @@ import shading {
 import ../rules/carpet { Carpet, layer_count }
 import ../rules/entry { Hue }
 import ../rules/forest
+import ../rules/wind { Recording }
 import ./scene { Scene, project }
 
 const hue_colors = Hue.all.map(hue => srgb(hue.hex))
@@ -32,29 +33,35 @@ fn Fleck.new(index: Size) -> Fleck {
   }
 }
 
-pub type Meadow { flecks: gpu.Buffer<Fleck>, flowers: gpu.Buffer<Fleck> }
+// It shows the carpet of one `recording`.
+pub type Meadow { flecks: gpu.Buffer<Fleck>, flowers: gpu.Buffer<Fleck>, recording: Recording }
 
-pub fn Meadow.new() -> Meadow {
+pub fn Meadow.new(recording: Recording) -> Meadow {
   flecks = List.filled_by(carpet.fleck_count, index => Fleck(index))
   flowers = flecks.filter(fleck => {
     random(Int(fleck.index) * 3 + 2) < flowering_share
       and forest.is_sunlit(carpet.spot_of(fleck.index).column)
   })
 
-  Meadow { flecks: gpu.Buffer.of(flecks), flowers: gpu.Buffer.of(flowers) }
+  Meadow { flecks: gpu.Buffer.of(flecks), flowers: gpu.Buffer.of(flowers), recording }
 }
 
-pub fn Meadow.grow(edit self, painted: Carpet, seconds: F32) {
-  counts = gpu.Buffer.of(painted.counts)
-  @flecks.each(
-    (_, edit fleck) => fleck.ease_to(radius_for(fleck.index, counts.items()), seconds * 7)
-  )
-  @flowers.each(
-    (_, edit flower) => flower.ease_to(height_for(counts.items()[flower.index]), seconds * 0.6)
-  )
+pub fn Meadow.grow(edit self, painted: Carpet, recording: Recording, seconds: F32) {
+  counts = gpu.Buffer.of(painted.counts_in(recording))
+  is_swapped = replace(edit @recording, recording) != recording
+  @flecks.each((_, edit fleck) => {
+    fleck.ease_to(radius_for(fleck.index, counts.items()), seconds * 7, is_swapped)
+  })
+
+  @flowers.each((_, edit flower) => {
+    flower.ease_to(height_for(counts.items()[flower.index]), seconds * 0.6, is_swapped)
+  })
 }
 
-fn Fleck.ease_to(edit self, size: F32, rate: F32) {
+// Another recording's carpet, or a color that's been raked, would mislead while it faded. So those
+// go at once.
+fn Fleck.ease_to(edit self, size: F32, rate: F32, is_swapped: Bool) {
+  if is_swapped or size == 0 { @size = size }
   @growth = size - @size
   @size += @growth * min(rate, 1)
 }

@@ -32,14 +32,15 @@ pub type Picture {
 
 pub fn Picture.new(game: Game) -> Picture {
   figures = forest.trees.sorted_by(tree => tree.lane).map(tree => Figure(tree))
-  Picture { figures, meadow: Meadow(), light: light_of(game.contest.air.recording) }
+  recording = game.contest.air.recording
+  Picture { figures, meadow: Meadow(recording), light: light_of(recording) }
 }
 
 // Keeps up with the game, which has just moved on by this long.
 pub fn Picture.step(edit self, game: Game, seconds: F64) {
   air = game.contest.air
   @light += (light_of(air.recording) - @light) * F32(seconds * 2.5)
-  @meadow.grow(game.carpet, F32(seconds))
+  @meadow.grow(game.carpet, air.recording, F32(seconds))
   @trails.follow(game.contest)
   @time += seconds
   @drift += air.gust(F64(forest.mother.x)) * seconds

@@ -44,7 +44,7 @@ pub fn Swarm.new(game: Game, scene: Scene) -> Swarm {
     }
   }
 
-  for snag in game.snags {
+  for snag in game.snags_in(game.contest.air.recording) {
     (at, look) = (snag.at.to_f32(), find_or_add(edit entries, snag.entry))
     sprites.push(Sprite { at, heading: direction(at.x * 40) * 0.7, lane: F32(snag.lane), look })
   }

@@ -19,14 +19,14 @@ const most_snags = 1500
 // A seed that's caught in a tree.
 pub data Snag { entry: Entry, at: Vector, lane: Lane }
 
-// `snags` has only the latest seeds to be caught. The tallies count them all. `spares` has the
-// colors that aren't in the round, with the longest unused first.
+// `snags` has only the latest seeds to be caught in each recording. The tallies count them all.
+// `spares` has the colors that aren't in the round, with the longest unused first.
 pub type Game {
   pub readonly bench: Bench,
   pub readonly contest: Contest,
   pub readonly carpet: Carpet,
-  pub readonly snags: List<Snag> = [],
   pub keeps_shaking: Bool = true,
+  snags: List<List<Snag>> = List.filled(Recording.all.size, []),
   spares: List<Hue>,
 }
   // A round always has four designs, and each owns the color that it paints with.
@@ -56,7 +56,9 @@ pub type Game {
   claim @contest.ledger.aloft <= 12 * @contest.seeds_per_shake
 
   // No seed hangs in a tree in a color that has gone to another design.
-  claim @snags.size <= most_snags and every snag in @snags { @carpet.has_layer_for(snag.entry) }
+  claim @snags.size == Recording.all.size and every hung in @snags {
+    hung.size <= most_snags and every snag in hung { @carpet.has_layer_for(snag.entry) }
+  }
 
   // Paint only ever makes way for seeds that really fly.
   claim @contest.seeds_per_shake > 0
@@ -217,8 +219,10 @@ fn Game.begin_round(edit self, recording: Recording) {
   // A child can always compare the new designs with the ones that they replace.
   claim every entry in old @contest.lineup() {
     @carpet.has_layer_for(entry) and every spot: Spot {
-      index = carpet.index_of(spot, entry.hue)
-      @carpet.counts[index] == (old @carpet.counts)[index]
+      every flown_in: Recording {
+        index = carpet.index_of(flown_in, spot, entry.hue)
+        @carpet.counts[index] == (old @carpet.counts)[index]
+      }
     }
   }
 
@@ -231,11 +235,11 @@ fn Game.begin_round(edit self, recording: Recording) {
   @spares = left_by(lineup, @spares + @contest.lineup().map(entry => entry.hue))
   @contest.begin_round(lineup, recording)
   @carpet.assign_all(lineup)
-  @snags.retain(snag => @carpet.has_layer_for(snag.entry))
+  for edit hung in @snags { hung.retain(snag => @carpet.has_layer_for(snag.entry)) }
 }
 
 pub fn Game.step(edit self) {
-  // Each landing adds one fleck, from this round or an earlier one, and nothing else adds any.
+  // Each landing adds one fleck to its own recording's carpet, and nothing else adds any.
   claim @has_painted(old @contest.next_arrivals(), old @carpet)
   claim @contest.air == Air { ..old @contest.air, tick: old @contest.air.tick + 1 }
   claim @contest.lineup() == old @contest.lineup() and @has_settings_of(old self)
@@ -254,19 +258,24 @@ pub fn Game.step(edit self) {
   for arrival in @contest.step() {
     if not @carpet.has_layer_for(arrival.entry) { continue }
     match arrival.ending {
-      :landed(spot) => @carpet.paint(arrival.entry, spot)
-      :caught(at, lane) => @snags.push(Snag { entry: arrival.entry, at, lane })
+      :landed(spot) => @carpet.paint(arrival.entry, arrival.recording, spot)
+      :caught(at, lane) =>
+        @snags[Int(arrival.recording)].push(Snag { entry: arrival.entry, at, lane })
       :blown_away(_) => {}
     }
   }
 
-  if @snags.size > most_snags { @snags.remove_range(0, @snags.size - most_snags) }
+  for edit hung in @snags {
+    if hung.size > most_snags { hung.remove_range(0, hung.size - most_snags) }
+  }
 
   // Left to itself, the tree goes on with this round, and doesn't take a half-made design. It
   // always leaves room in the air for a child's shake.
   is_due = (@ticks_since_shake() else ticks_between_shakes) >= ticks_between_shakes
   if @keeps_shaking and is_due and @has_room_for(2) { @contest.shake() }
 }
+
+pub fn Game.snags_in(self, recording: Recording) -> [Snag] { @snags[Int(recording)] }
 
 // This is none until the round's first shake.
 pub fn Game.ticks_since_shake(self) -> Int? { @contest.air.tick - (try @contest.shakes.last()) }
@@ -276,7 +285,9 @@ spec fn Game.has_begun_round(self, lineup: [Entry], earlier: Game) -> Bool {
   @contest.air.tick == 0
     and @contest.lineup() == lineup
     and @carpet.is_ready_for(lineup, earlier.carpet)
-    and identical(@snags, earlier.snags.filter(snag => @carpet.has_layer_for(snag.entry)))
+    and (every at, hung in @snags {
+      identical(hung, earlier.snags[at].filter(snag => @carpet.has_layer_for(snag.entry)))
+    })
     and every flock in @contest.flocks { flock.tally.points == 0 }
 }
 
@@ -301,7 +312,7 @@ spec fn Game.has_painted(self, arrivals: [Arrival], earlier: Carpet) -> Bool {
 
 spec fn paints(arrival: Arrival, index: Int, on: Carpet) -> Bool {
   arrival.ending is :landed(spot)
-    and carpet.index_of(spot, arrival.entry.hue) == index
+    and carpet.index_of(arrival.recording, spot, arrival.entry.hue) == index
     and on.has_layer_for(arrival.entry)
 }
 

@@ -6,13 +6,15 @@ fn run_for(edit game: Game, seconds: Int) {
   for _ in 0..seconds * 60 { game.step() }
 }
 
-fn paint_of(game: Game, hue: Hue) -> Int {
+fn paint_in(game: Game, recording: Recording, hue: Hue) -> Int {
+  counts = game.carpet.counts_in(recording)
   var total = 0
-  for index in Int(hue)..carpet.fleck_count by carpet.layer_count {
-    total += game.carpet.counts[index]
-  }
-
+  for index in Int(hue)..counts.size by carpet.layer_count { total += counts[index] }
   total
+}
+
+fn paint_of(game: Game, hue: Hue) -> Int {
+  Recording.all.sum(recording => paint_in(game, recording, hue))
 }
 
 test "the carpet has each landing where it fell, in its design's color" {
@@ -22,8 +24,9 @@ test "the carpet has each landing where it fell, in its design's color" {
     expect flock.landings.sum() > 0
     for column, count in flock.landings {
       spots = List.filled_by(forest.lane_count, lane => forest.Spot { column, lane })
-      expect spots.sum(spot => Int(game.carpet.counts[carpet.index_of(spot, flock.entry.hue)]))
-        == count
+      expect spots.sum(
+        spot => Int(game.carpet.counts[carpet.index_of(:morning, spot, flock.entry.hue)])
+      ) == count
     }
   }
 }
@@ -179,14 +182,18 @@ test "the tree never fills the air by itself, even with seeds that barely come d
   }
 }
 
-test "once the trees are full, each seed that's caught takes the place of the oldest" {
+test "once a recording's trees are full, each seed that's caught takes the place of its oldest" {
   var game = Game(40)
   oldest = Snag { entry: game.bench.entry(0), at: Vector { x: 0.0, y: 0.0 }, lane: 0 }
-  var crowded = Game { ..game, snags: List.filled(most_snags, oldest) }
+  full = List.filled(1500, oldest)
+  var crowded = Game { ..game, snags: List.filled(3, full) }
   run_for(edit game, 15)
   run_for(edit crowded, 15)
-  expect game.snags.size == game.contest.ledger.caught > 0
-  expect crowded.snags == List.filled(most_snags - game.snags.size, oldest) + game.snags
+
+  caught = game.snags_in(:morning)
+  expect caught.size == game.contest.ledger.caught > 0
+  expect crowded.snags_in(:morning) == full[caught.size..] + caught
+  expect crowded.snags_in(:noon) == full and crowded.snags_in(:evening) == full
 }
 
 type Pause = Int where 0 <= it <= 12
@@ -291,6 +298,29 @@ test "whatever a child does, each design fares as its copies would have done alo
   }
 }
 
+// The landings of each color on a recording's carpet, from Poppy to Orange.
+fn carpet_of(game: Game, recording: Recording) -> List<Int> {
+  Hue.all.map(hue => paint_in(game, recording, hue))
+}
+
+fn after_morning_and_evening() -> Game {
+  var game = fresh_game()
+  wait_for_all(edit game)
+  game.play(:evening)
+  wait_for_all(edit game)
+  game
+}
+
+test "each recording has its own carpet and caught seeds, which are kept while another plays" {
+  set_time_limit(5m)
+  var game = after_morning_and_evening()
+  game.play(:morning)
+  expect carpet_of(game, :morning) == [882, 544, 843, 974, 0, 0, 0, 0]
+  expect carpet_of(game, :evening) == [849, 398, 758, 946, 0, 0, 0, 0]
+  expect carpet_of(game, :noon).sum() == 0
+  expect Recording.all.map(recording => game.snags_in(recording).size) == [617, 0, 678]
+}
+
 test "choosing another recording three seconds in changes nothing about where the seeds end" {
   set_time_limit(5m)
   var game = fresh_game()
@@ -298,7 +328,58 @@ test "choosing another recording three seconds in changes nothing about where th
   game.play(:evening)
   wait_for_all(edit game)
 
+  patient = after_morning_and_evening()
+  expect game.carpet == patient.carpet and game.snags == patient.snags
   all = game.contest.ledger
   expect (all.released, all.sunlit, all.shaded, all.caught, all.blown_away)
     == (8000, 1699, 4495, 1295, 511)
+}
+
+test "a new design three seconds in adds a second shake to the carpet, just like the first" {
+  set_time_limit(5m)
+  var game = fresh_game()
+  run_for(edit game, 3)
+  game.reshape(0, Design(10, 1))
+  game.shake()
+  wait_for_all(edit game)
+  expect carpet_of(game, :morning) == [882, 1088, 1686, 1948, 814, 0, 0, 0]
+  expect game.contest.flocks[0].tally.points == 6450
+}
+
+test "the ninth design rakes its color from every recording's carpet and trees, and no other" {
+  set_time_limit(10m)
+  var game = after_morning_and_evening()
+  for wing in [9, 8, 7, 6] {
+    game.reshape(0, Design(wing, 0))
+    game.shake()
+    wait_for_all(edit game)
+  }
+
+  game.reshape(0, Design(5, 0))
+  earlier = copy game
+  expect paint_in(game, :morning, :poppy) == 882 and paint_in(game, :evening, :poppy) == 849
+
+  game.shake()
+  for recording in Recording.all {
+    expect carpet_of(game, recording) == [0] + carpet_of(earlier, recording)[1..]
+    expect game.snags_in(recording)
+      == earlier.snags_in(recording).filter(snag => snag.entry.hue != :poppy)
+  }
+}
+
+test "seeds whose color goes to another design while they fly are counted, and paint nothing" {
+  set_time_limit(5m)
+  var game = fresh_game()
+  run_for(edit game, 1)
+  for slot in 0..4 { game.reshape(slot, Design(9 - slot, 6)) }
+  game.shake()
+  run_for(edit game, 5)
+  game.reshape(0, Design(5, 6))
+  game.shake()
+  expect game.contest.flocks[0].entry == Entry { hue: :poppy, design: Design(5, 6) }
+
+  wait_for_all(edit game)
+  (row, all) = (game.contest.flocks[0].tally, game.contest.ledger)
+  expect paint_of(game, :poppy) == row.sunlit + row.shaded
+  expect all.sunlit + all.shaded + all.caught + all.blown_away == 12_000
 }
