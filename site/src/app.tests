@@ -1,12 +1,15 @@
-import test_tabs { BrowserTab, css, open_tab }
+import test_tabs { BrowserTab, TestColor, css, open_tab }
 import ./draw/strokes { Stroke }
 import ./draw/trails { Trails }
 import ./draw/wisps
+import ./rules/design { Design }
 import ./rules/entry { Hue }
 import ./rules/flock { Flock, usual_of }
 import ./rules/game { Game }
 import ./rules/seed { Seed }
-import ./looking { color_at, color_in_lane, draw_once, game_after, looks_like, open_forest, pass_time }
+import ./looking {
+  color_at, color_in_lane, draw_once, game_after, looks_like, open_forest, pass_time,
+}
 
 with test_tabs
 
@@ -53,11 +56,18 @@ fn in_plain_view(flock: Flock, rivals: [Flock]) -> List<Seed> {
   found
 }
 
-fn shows_seeds_of(tab: BrowserTab, flocks: [Flock]) -> Bool {
+// The darkest part of a Snow seed is its kernel, which is about 165.
+fn is_dull_gray(color: TestColor) -> Bool {
+  levels = [color.r, color.g, color.b].sorted()
+  levels[0] > 50 and levels[2] < 140 and levels[2] - levels[0] < 20
+}
+
+fn shows_seeds_of(tab: BrowserTab, flocks: [Flock], in_gray: Bool = false) -> Bool {
   flocks.all(flock => {
     chosen = in_plain_view(flock, flocks)
     not chosen.is_empty() and chosen.all(seed => {
-      looks_like(color_in_lane(tab, seed.motion.at.x, seed.motion.at.y, seed.lane), flock.entry.hue)
+      color = color_in_lane(tab, seed.motion.at.x, seed.motion.at.y, seed.lane)
+      if in_gray { is_dull_gray(color) } else { looks_like(color, flock.entry.hue) }
     })
   })
 }
@@ -74,11 +84,22 @@ test "each design's seeds are drawn in its color, where the rules have them, eve
     expect game.contest.air.tick < 490
   }
 
+  tab.type("Wing", "11")
+  tab.click("Shake the tree")
+  pass_time(tab, 0s)
+  game.reshape(0, Design(11, 0))
+  game.shake()
+  expect game.contest.stragglers.size == 4
+  while not shows_seeds_of(tab, game.contest.stragglers) {
+    game.step()
+    expect game.contest.air.tick < 12
+  }
+
+  // They fly on in gray once another recording is chosen.
   tab.type("Recorded gusts", "Warm noon")
   pass_time(tab, 0s)
   game.play(:noon)
-  expect game.contest.stragglers.size == 4
-  while not shows_seeds_of(tab, game.contest.stragglers) {
+  while not shows_seeds_of(tab, game.contest.stragglers[..4], in_gray: true) {
     game.step()
     expect game.contest.air.tick < 12
   }
@@ -114,7 +135,8 @@ test "landings paint their own recording's carpet, which outlasts a lost GPU and
   tab.click("Violet")
   tab.type("Wing", "9")
   tab.click("Shake the tree")
-  snags = game_after(14 * 60).snags_in(:morning).filter(it => it.lane > 16 and it.entry.hue == :violet)
+  snags =
+    game_after(14 * 60).snags_in(:morning).filter(it => it.lane > 16 and it.entry.hue == :violet)
   for (recording, is_shown) in [("Warm noon", false), ("Breezy morning", true)] {
     tab.type("Recorded gusts", recording)
     draw_once(tab)
@@ -308,7 +330,8 @@ test "ribbons trail the gliders, caught seeds stay in the leaves, and more ripen
   }
 
   // Passing seeds and leaves hide some of each, so half of them will do.
-  gold = trails.ribbons.filter(it => it.color.r > 0.9 and it.color.g > 0.5 and 86 < it.from.x < 100)
+  gold = trails.ribbons(game)
+    .filter(it => it.color.r > 0.9 and it.color.g > 0.5 and 86 < it.from.x < 100)
   expect gold.size > 10 and gold.count(stroke => shows_line(tab, stroke)) > gold.size / 2
 
   snags = game.snags_in(:morning).filter(snag => snag.lane > 16)

@@ -5,12 +5,11 @@ import shading {
   Quad, Rgb, Rgba, Vec2, abs, cos, log2, random, sin, smoothstep, sqrt, srgb, vec2, white,
 }
 import ../rules/carpet { Carpet, layer_count }
-import ../rules/entry { Hue }
 import ../rules/forest
 import ../rules/wind { Recording }
+import ./palette { hue_colors }
 import ./scene { Scene, project }
 
-const hue_colors = Hue.all.map(hue => srgb(hue.hex))
 const stem_color = srgb(0x2a6428)
 
 // A flower for every fleck would hide the carpet.

@@ -76,7 +76,7 @@ pub fn Picture.draw(
     strokes.draw(edit pass, scene, ranges.chart(game.contest.flocks))
     @meadow.draw_carpet(edit pass, scene)
     strokes.draw(edit pass, scene, wisps.streaks(game.contest.air, @time))
-    strokes.draw(edit pass, scene, @trails.ribbons)
+    strokes.draw(edit pass, scene, @trails.ribbons(game))
     @draw_lanes(edit pass, scene, game)
     if followed is some(quarry) { seeds.draw_followed(edit pass, scene, quarry, camera) }
   })

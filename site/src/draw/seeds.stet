@@ -5,12 +5,14 @@ import shading {
   Quad, Rgb, Rgba, Vec2, abs, direction, saturate, sin, smoothstep, sqrt, srgb, vec2,
 }
 import ../quarry { Quarry, ring_radius }
-import ../rules/design { farthest_notch }
-import ../rules/entry { Entry }
+import ../rules/design { Design, farthest_notch }
+import ../rules/entry { Hue }
+import ../rules/flock { Flock }
 import ../rules/forest
 import ../rules/game { Game }
-import ../rules/seed { Seed }
+import ../rules/seed
 import ./camera { Camera }
+import ./palette { color_or_gray }
 import ./scene { Scene, project }
 
 const ripe_per_design = 22
@@ -20,13 +22,13 @@ const shadow_color = srgb(0x0c1c30)
 // `half_length` is in meters, and the kernel's place and radius are parts of that.
 data Look { color: Rgb, half_length: F32, kernel_at: F32, kernel_radius: F32 }
 
-fn Look.new(entry: Entry) -> Look {
-  half_length = 0.32 + 0.025 * F32(entry.design.wing)
+fn Look.new(shape: Design, hue: Hue?) -> Look {
+  half_length = 0.32 + 0.025 * F32(shape.wing)
   Look {
-    color: srgb(entry.hue.hex),
+    color: color_or_gray(hue),
     half_length,
-    kernel_at: 0.75 * F32(entry.design.balance) / F32(farthest_notch),
-    kernel_radius: 0.048 * sqrt(F32(entry.design.kernel)) / half_length,
+    kernel_at: 0.75 * F32(shape.balance) / F32(farthest_notch),
+    kernel_radius: 0.048 * sqrt(F32(shape.kernel)) / half_length,
   }
 }
 
@@ -36,34 +38,33 @@ data Sprite { at: Vec2, heading: Vec2, lane: F32, look: u32 }
 pub type Swarm { looks: gpu.Buffer<Look>, sprites: gpu.Buffer<Sprite> }
 
 pub fn Swarm.new(game: Game, scene: Scene) -> Swarm {
-  var entries = List<Entry>(), sprites = List<Sprite>()
+  var kinds = List<Kind>(), sprites = List<Sprite>()
   for slot, entry in game.bench.lineup() {
-    look = find_or_add(edit entries, entry)
+    look = find_or_add(edit kinds, (entry.design, entry.hue))
     for k in 0..ripe_per_design {
       sprites.push(ripening(slot * ripe_per_design + k, look, scene))
     }
   }
 
   for snag in game.snags_in(game.contest.air.recording) {
-    (at, look) = (snag.at.to_f32(), find_or_add(edit entries, snag.entry))
+    (at, look) = (snag.at.to_f32(), find_or_add(edit kinds, (snag.entry.design, snag.entry.hue)))
     sprites.push(Sprite { at, heading: direction(at.x * 40) * 0.7, lane: F32(snag.lane), look })
   }
 
-  for flock in game.contest.stragglers {
-    add_flying(edit sprites, flock.seeds, find_or_add(edit entries, flock.entry))
-  }
+  for flock in game.contest.stragglers { add_flying(edit sprites, edit kinds, flock, game) }
+  for flock in game.contest.flocks { add_flying(edit sprites, edit kinds, flock, game) }
 
-  for flock in game.contest.flocks {
-    add_flying(edit sprites, flock.seeds, find_or_add(edit entries, flock.entry))
-  }
-
-  Swarm { looks: gpu.Buffer.of(entries.map(entry => Look(entry))), sprites: gpu.Buffer.of(sprites) }
+  looks = kinds.map(((shape, hue)) => Look(shape, hue))
+  Swarm { looks: gpu.Buffer.of(looks), sprites: gpu.Buffer.of(sprites) }
 }
 
-fn find_or_add(edit entries: List<Entry>, entry: Entry) -> u32 {
-  if entries.find(entry) is some(index) { return u32(index) }
-  entries.push(entry)
-  u32(entries.size - 1)
+// Seeds of one shape and color share a look.
+type Kind = (Design, Hue?)
+
+fn find_or_add(edit kinds: List<Kind>, kind: Kind) -> u32 {
+  if kinds.find(kind) is some(index) { return u32(index) }
+  kinds.push(kind)
+  u32(kinds.size - 1)
 }
 
 // A few of each design on the bench dangle from the mother tree, to show what a shake would
@@ -73,8 +74,10 @@ fn ripening(number: Int, look: u32, scene: Scene) -> Sprite {
   Sprite { at: seed.twig(number).to_f32(), heading, lane: F32(forest.mother.lane), look }
 }
 
-fn add_flying(edit sprites: List<Sprite>, seeds: [Seed], look: u32) {
-  for flying in seeds {
+fn add_flying(edit sprites: List<Sprite>, edit kinds: List<Kind>, flock: Flock, game: Game) {
+  hue = game.hue_aloft(flock.entry, flock.air.recording)
+  look = find_or_add(edit kinds, (flock.entry.design, hue))
+  for flying in flock.seeds {
     // A seed swells into view as it works loose, and dwindles as it leaves the forest.
     at = flying.motion.at.to_f32()
     size =
@@ -120,7 +123,7 @@ pub fn draw_followed(edit pass: RenderPass, scene: Scene, quarry: Quarry, camera
     },
   )
 
-  (look, motion) = (Look(quarry.entry), quarry.seed.motion)
+  (look, motion) = (Look(quarry.entry.design, quarry.entry.hue), quarry.seed.motion)
   lane = F32(quarry.seed.lane)
   alone = Swarm {
     looks: gpu.Buffer.of([Look { ..look, half_length: look.half_length * radius }]),

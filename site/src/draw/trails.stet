@@ -1,8 +1,11 @@
 // A few seeds of each design draw a ribbon behind them, which shows the shape of their flight.
-import shading { Vec2, srgb, white }
+import shading { Vec2, white }
 import ../rules/contest { Contest }
-import ../rules/entry { Hue }
+import ../rules/entry { Entry, Hue }
+import ../rules/game { Game }
 import ../rules/seed { Seed }
+import ../rules/wind { Recording }
+import ./palette { color_or_gray }
 import ./scene { project }
 import ./strokes { Stroke }
 
@@ -16,12 +19,11 @@ pub fn is_tracer(flying: Seed) -> Bool {
 
 pub fn place_of(flying: Seed) -> Vec2 { project(flying.motion.at.to_f32(), F32(flying.lane)) }
 
+// A short piece of a ribbon. It has no color of its own, since its seed may turn gray.
+data Link { entry: Entry, recording: Recording, from: Vec2, to: Vec2, opacity: F32 = 1 }
+
 // `tips` has where each tracer was at `tick`, by its hue and number.
-pub type Trails {
-  pub readonly ribbons: List<Stroke> = [],
-  tips: Map<(Hue, Int), Vec2> = Map(),
-  tick: Int = 0,
-}
+pub type Trails { links: List<Link> = [], tips: Map<(Hue, Int), Vec2> = Map(), tick: Int = 0 }
 
 pub fn Trails.new() -> Trails { Trails {} }
 
@@ -31,20 +33,26 @@ pub fn Trails.follow(edit self, latest: Contest) {
   if latest.air.tick < @tick + ticks_per_stroke { return }
   @tick = latest.air.tick
 
-  for edit stroke in @ribbons { stroke.color.a -= 1 / strokes_per_ribbon }
-  @ribbons.retain(stroke => stroke.color.a > 0)
+  for edit link in @links { link.opacity -= 1 / strokes_per_ribbon }
+  @links.retain(link => link.opacity > 0)
 
   earlier = replace(edit @tips, Map())
   for flock in latest.flocks {
     hue = flock.entry.hue
-    color = srgb(hue.hex).mix(white, 0.12).opaque()
     for flying in flock.seeds {
       if not is_tracer(flying) { continue }
       to = place_of(flying)
       @tips[(hue, flying.number)] = to
       if earlier.get((hue, flying.number)) is some(from) {
-        @ribbons.push(Stroke { from, to, radius: 0.055, color })
+        @links.push(Link { entry: flock.entry, recording: flock.air.recording, from, to })
       }
     }
   }
+}
+
+pub fn Trails.ribbons(self, game: Game) -> List<Stroke> {
+  @links.map(link => {
+    color = color_or_gray(game.hue_aloft(link.entry, link.recording)).mix(white, 0.12)
+    Stroke { from: link.from, to: link.to, radius: 0.055, color: color.with_alpha(link.opacity) }
+  })
 }

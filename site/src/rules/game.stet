@@ -5,6 +5,7 @@ import ./contest { Arrival, Contest }
 import ./design { Design }
 import ./entry { Entry, Hue }
 import ./flight { Vector, ticks_per_second }
+import ./flock { Flock }
 import ./forest { Lane, Spot }
 import ./wind { Air, Recording }
 
@@ -273,6 +274,31 @@ pub fn Game.step(edit self) {
   // always leaves room in the air for a child's shake.
   is_due = (@ticks_since_shake() else ticks_between_shakes) >= ticks_between_shakes
   if @keeps_shaking and is_due and @has_room_for(2) { @contest.shake() }
+}
+
+// The color of a seed that's flying in this recording. It's none, for gray, if its own would
+// mislead.
+pub fn Game.hue_aloft(self, entry: Entry, recording: Recording) -> Hue? {
+  spec is_own = @carpet.owners[Int(entry.hue)] == entry.design
+  claim result
+    == (if is_own and recording == @contest.air.recording { some(entry.hue) } else { none })
+
+  if recording != @contest.air.recording or not @carpet.has_layer_for(entry) { return none }
+  entry.hue
+}
+
+// Two flying seeds that show one color are of one design, in the same gusts. A row of the
+// scoreboard that has that color is about that design too, and its own seeds are never gray.
+pub proof fn no_color_misleads(game: Game, one: Flock, other: Flock) {
+  spec shown = game.hue_aloft(one.entry, one.air.recording)
+  claim if shown is not none and shown == game.hue_aloft(other.entry, other.air.recording) {
+    one.entry == other.entry and one.air.recording == other.air.recording
+  }
+
+  claim every row in game.contest.flocks {
+    game.hue_aloft(row.entry, row.air.recording) == row.entry.hue
+      and if shown == row.entry.hue { one.entry == row.entry }
+  }
 }
 
 pub fn Game.snags_in(self, recording: Recording) -> [Snag] { @snags[Int(recording)] }

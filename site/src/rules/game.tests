@@ -303,6 +303,10 @@ fn carpet_of(game: Game, recording: Recording) -> List<Int> {
   Hue.all.map(hue => paint_in(game, recording, hue))
 }
 
+fn hues_of_stragglers(game: Game) -> List<Hue?> {
+  game.contest.stragglers.map(flock => game.hue_aloft(flock.entry, flock.air.recording))
+}
+
 fn after_morning_and_evening() -> Game {
   var game = fresh_game()
   wait_for_all(edit game)
@@ -326,6 +330,7 @@ test "choosing another recording three seconds in changes nothing about where th
   var game = fresh_game()
   run_for(edit game, 3)
   game.play(:evening)
+  expect hues_of_stragglers(game) == [none, none, none, none]
   wait_for_all(edit game)
 
   patient = after_morning_and_evening()
@@ -341,6 +346,8 @@ test "a new design three seconds in adds a second shake to the carpet, just like
   run_for(edit game, 3)
   game.reshape(0, Design(10, 1))
   game.shake()
+  expect hues_of_stragglers(game) == [:poppy, :gold, :teal, :violet]
+
   wait_for_all(edit game)
   expect carpet_of(game, :morning) == [882, 1088, 1686, 1948, 814, 0, 0, 0]
   expect game.contest.flocks[0].tally.points == 6450
@@ -377,6 +384,7 @@ test "seeds whose color goes to another design while they fly are counted, and p
   game.reshape(0, Design(5, 6))
   game.shake()
   expect game.contest.flocks[0].entry == Entry { hue: :poppy, design: Design(5, 6) }
+  expect hues_of_stragglers(game) == [none, :gold, :teal, :violet, :pink, :snow, :blue, :orange]
 
   wait_for_all(edit game)
   (row, all) = (game.contest.flocks[0].tally, game.contest.ledger)
