@@ -22,6 +22,7 @@ pub data Report {
   seconds_played: Int,
   can_shake: Bool,
   has_new_designs: Bool,
+  hues_to_rake: List<Hue>,
   keeps_shaking: Bool,
 }
 
@@ -30,6 +31,7 @@ pub fn Report.new(game: Game) -> Report {
   claim result.recording == game.contest.air.recording and result.can_shake == game.can_shake()
   claim result.has_new_designs == game.has_new_designs()
     and result.keeps_shaking == game.keeps_shaking
+  claim result.hues_to_rake == game.hues_to_rake()
   claim every slot: Slot {
     result.can_follow[slot] == (quarry.pick(game, slot) is not none)
   }
@@ -56,6 +58,7 @@ pub fn Report.new(game: Game) -> Report {
     seconds_played: game.contest.air.tick / ticks_per_second,
     can_shake: game.can_shake(),
     has_new_designs: game.has_new_designs(),
+    hues_to_rake: game.hues_to_rake(),
     keeps_shaking: game.keeps_shaking,
   }
 }

@@ -13,6 +13,9 @@ const total_fleck_count = Recording.all.size * fleck_count
 pub type Carpet { pub readonly counts: List<u32>, pub readonly owners: List<Design?> }
   claim @counts.size == total_fleck_count and @owners.size == layer_count
 
+  // All paint is some design's.
+  claim every index, count in @counts { count == 0 or @owners[index % layer_count] is not none }
+
 pub fn Carpet.new() -> Carpet {
   claim every count in result.counts { count == 0 }
 
@@ -46,6 +49,19 @@ pub fn Carpet.counts_in(self, recording: Recording) -> [u32] {
 }
 
 pub fn Carpet.has_layer_for(self, entry: Entry) -> Bool { @owners[Int(entry.hue)] == entry.design }
+
+// The colors that this lineup would take from other designs, in its order.
+pub fn Carpet.hues_to_rake(self, lineup: [Entry]) -> List<Hue> {
+  claim every hue: Hue {
+    result.has(hue) == any entry in lineup {
+      entry.hue == hue and @owners[Int(hue)] is some(owner) and owner != entry.design
+    }
+  }
+
+  lineup
+    .filter(entry => @owners[Int(entry.hue)] is not none and not @has_layer_for(entry))
+    .map(entry => entry.hue)
+}
 
 // Gives a color to a design. If that color was another design's, its old paint is first raked away
 // in every recording, so that a color never stands for two designs.

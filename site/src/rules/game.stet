@@ -67,6 +67,15 @@ pub type Game {
     @carpet.has_all_of(old @carpet) or @contest.ledger.released > old @contest.ledger.released
   }
 
+  // Nor does any go without a warning.
+  claim every pub method {
+    every index, count in @carpet.counts {
+      count >= (old @carpet.counts)[index] or any hue in old @carpet.hues_to_rake(@bench.lineup()) {
+        Int(hue) == index % carpet.layer_count
+      }
+    }
+  }
+
 // The tree is already shaking when a visitor arrives.
 pub fn Game.new(seeds_per_shake: Size = 1000) -> Game {
   require seeds_per_shake > 0
@@ -147,6 +156,14 @@ pub fn Game.has_new_designs(self) -> Bool {
   claim result == (count_in_round(@bench, @contest.lineup()) < 4)
 
   @bench.lineup() != @contest.lineup()
+}
+
+// The colors that the next shake would take from earlier designs, in the bench's order.
+pub fn Game.hues_to_rake(self) -> List<Hue> {
+  claim result == @carpet.hues_to_rake(@bench.lineup())
+  claim result.is_empty() or @has_new_designs()
+
+  @carpet.hues_to_rake(@bench.lineup())
 }
 
 pub fn Game.can_shake(self) -> Bool {

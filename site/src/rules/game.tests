@@ -353,17 +353,19 @@ test "a new design three seconds in adds a second shake to the carpet, just like
   expect game.contest.flocks[0].tally.points == 6450
 }
 
-test "the ninth design rakes its color from every recording's carpet and trees, and no other" {
+test "the ninth design warns, then rakes its color from every recording's carpet and trees, and no other" {
   set_time_limit(10m)
   var game = after_morning_and_evening()
   for wing in [9, 8, 7, 6] {
     game.reshape(0, Design(wing, 0))
+    expect game.hues_to_rake().is_empty()
     game.shake()
     wait_for_all(edit game)
   }
 
   game.reshape(0, Design(5, 0))
   earlier = copy game
+  expect game.hues_to_rake() == [:poppy]
   expect paint_in(game, :morning, :poppy) == 882 and paint_in(game, :evening, :poppy) == 849
 
   game.shake()

@@ -1,7 +1,9 @@
-.shaker { display: grid; align-content: space-between; gap: 0.25rem; padding-top: 0.5rem; }
+.shaker { display: flex; flex-direction: column; justify-content: space-between; min-height: 11rem; gap: 0.25rem; padding-top: 0.5rem; }
 button { min-height: 3.1rem; border-radius: 0.8rem; font-size: 1.2em; font-weight: 700; }
-small { color: var(--muted-foreground); text-align: center; }
+small { color: var(--muted-foreground); line-height: 1.15; text-align: center; }
 select { width: 100%; }
-.tape { display: flex; align-items: end; gap: 1px; height: 1.9rem; }
+
+/* The tape gives way to a long hint, so that the controls don't move while a seed is being shaped. */
+.tape { display: flex; flex: auto; align-items: end; gap: 1px; height: 0.6rem; max-height: 1.9rem; }
 .tape span { flex: 1; border-radius: 2px 2px 0 0; background: #5b7f8c; }
 .tape .playing { background: #fff; }

@@ -1,6 +1,7 @@
 // The button that shakes the tree, and the recording that the seeds will fly in.
 import icons { Icon }
 import ../exhibit
+import ../rules/entry { Hue }
 import ../rules/wind { Recording }
 
 pub view Shaker() {
@@ -11,7 +12,9 @@ pub view Shaker() {
     <button class="primary" disabled={not @can_shake} on.click={exhibit.shake()}>
       <Icon name={icons.tree_deciduous}/>"Shake the tree"
     </button>
-    <small role="status">{hint(@can_shake, exhibit.summary.has_new_designs)}</small>
+    <small role="status">
+      {hint(@can_shake, exhibit.summary.has_new_designs, exhibit.summary.hues_to_rake)}
+    </small>
     <select aria-label="Recorded gusts" value={@recording} on.change={exhibit.play(value)}>
       for choice in Recording.all {
         <option value={choice.name}>{choice.title}</option>
@@ -30,10 +33,17 @@ pub view Shaker() {
   </section>
 }
 
-table hint(can_shake: Bool, has_new_designs: Bool) -> Str {
-  false | _     => "The air is full. Let some land."
-  true  | true  => "Shake to try your new seed!"
-  true  | false => "All four ride the same gusts."
+fn hint(can_shake: Bool, has_new_designs: Bool, hues_to_rake: [Hue]) -> Text {
+  if not can_shake { return "The air is full. Let some land." }
+  if not has_new_designs { return "All four ride the same gusts." }
+  if hues_to_rake.is_empty() { return "Shake to try your new seed!" }
+  "Shake to try your new seed! Old {in_words(hues_to_rake)} paint will go."
+}
+
+fn in_words(hues: [Hue]) -> Text {
+  (others, last) = (hues[..hues.size - 1], hues[hues.size - 1])
+  if others.is_empty() { return last.title }
+  "{others.map(hue => hue.title).join(", ")} and {last.title}"
 }
 
 // There's a bar for each second of the recording, and the one that's playing is lit.
