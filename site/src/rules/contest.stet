@@ -54,7 +54,7 @@ pub fn Contest.shake(edit self) {
   claim @shakes == old @shakes + [@air.tick]
   claim @ledger.aloft == old @ledger.aloft + @flocks.size * @seeds_per_shake
   claim @lineup() == old @lineup() and @air == old @air and @seeds_per_shake == old @seeds_per_shake
-  claim identical(@stragglers, old @stragglers)
+  claim identical(@stragglers, old @stragglers) and @has_flights_of(old self)
 
   for edit flock in @flocks { flock.release(@seeds_per_shake) }
   @ledger.release(@flocks.size * @seeds_per_shake)
@@ -84,6 +84,17 @@ pub fn Contest.step(edit self) -> List<Arrival> {
   settle_all(edit @ledger, arrivals)
   @air.tick += 1
   arrivals
+}
+
+// Every seed that was aloft `earlier` is just as it was, with the same color and the same air.
+pub spec fn Contest.has_flights_of(self, earlier: Contest) -> Bool {
+  (now, then) = (@stragglers + @flocks, earlier.stragglers + earlier.flocks)
+  now.size >= then.size and every at, flock in then {
+    now[at].entry == flock.entry
+      and now[at].air == flock.air
+      and now[at].seeds.size >= flock.seeds.size
+      and identical(now[at].seeds[..flock.seeds.size], flock.seeds)
+  }
 }
 
 // The seeds whose journeys end at the next tick, from this round and from earlier ones.

@@ -61,6 +61,9 @@ pub type Game {
     hung.size <= most_snags and every snag in hung { @carpet.has_layer_for(snag.entry) }
   }
 
+  // Nothing that a child does touches a seed that's been shaken, or the gusts that it's in.
+  claim every pub method except [step] { @contest.has_flights_of(old @contest) }
+
   // Paint only ever makes way for seeds that really fly.
   claim @contest.seeds_per_shake > 0
   claim every pub method {
@@ -160,7 +163,6 @@ pub fn Game.has_new_designs(self) -> Bool {
 
 // The colors that the next shake would take from earlier designs, in the bench's order.
 pub fn Game.hues_to_rake(self) -> List<Hue> {
-  claim result == @carpet.hues_to_rake(@bench.lineup())
   claim result.is_empty() or @has_new_designs()
 
   @carpet.hues_to_rake(@bench.lineup())
@@ -233,6 +235,8 @@ fn Game.begin_round(edit self, recording: Recording) {
     and @has_settings_of(old self)
     and @has_released(0, old self)
   claim @contest.air.recording == recording and @contest.shakes.is_empty()
+  claim @contest.has_flights_of(old @contest)
+  claim if not old @has_new_designs() { @carpet == old @carpet }
 
   // A child can always compare the new designs with the ones that they replace.
   claim every entry in old @contest.lineup() {
