@@ -31,7 +31,7 @@ pub fn Report.new(game: Game) -> Report {
   claim result.recording == game.contest.air.recording and result.can_shake == game.can_shake()
   claim result.has_new_designs == game.has_new_designs()
     and result.keeps_shaking == game.keeps_shaking
-  claim result.hues_to_rake == game.hues_to_rake()
+  claim result.hues_to_rake == game.carpet.hues_to_rake(game.bench.lineup())
   claim every slot: Slot {
     result.can_follow[slot] == (quarry.pick(game, slot) is not none)
   }
