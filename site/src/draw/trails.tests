@@ -18,6 +18,17 @@ test "a ribbon never leaps to a seed of the next round, and fades once its seed 
   expect trails.ribbons(game).is_empty()
 }
 
+test "ribbons go on fading while a round holds its tape" {
+  var game = Game(1), trails = Trails()
+  game.keeps_shaking = false
+  run_for(edit game, edit trails, 4)
+  for _ in 0..2 { game.shake() }
+  game.play(:evening)
+  expect trails.ribbons(game).size > 0
+  run_for(edit game, edit trails, 4)
+  expect game.contest.air.tick == 0 and trails.ribbons(game).is_empty()
+}
+
 fn count_gray(trails: Trails, game: Game) -> Int {
   trails.ribbons(game).count(it => it.color.r == it.color.g == it.color.b)
 }

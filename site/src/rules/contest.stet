@@ -8,12 +8,14 @@ import ./wind { Air, Recording }
 
 pub data Arrival { entry: Entry, recording: Recording, ending: Ending }
 
-// `shakes` has the tick of each shake in this round. `stragglers` are flocks of earlier rounds that
-// still have seeds aloft, and `ledger` counts the seeds of every round.
+// `shakes` has the tick of each shake in this round, and `age` counts its ticks, even those when
+// the tape was held. `stragglers` are flocks of earlier rounds that still have seeds aloft, and
+// `ledger` counts the seeds of every round.
 pub type Contest {
   pub readonly seeds_per_shake: Size,
   pub readonly air: Air = Air { recording: :morning, tick: 0 },
   pub readonly shakes: List<Int> = [],
+  pub readonly age: Int = 0,
   pub readonly flocks: List<Flock> = [],
   pub readonly stragglers: List<Flock> = [],
   pub readonly ledger: Tally = Tally(),
@@ -22,6 +24,9 @@ pub type Contest {
   claim every flock in @flocks {
     flock.shaken_at == @shakes and flock.tally.released == @shakes.size * @seeds_per_shake
   }
+
+  // A round's first shake always meets the recording from its start.
+  claim if @shakes.is_empty() { @air.tick == 0 } else { @shakes[0] == 0 }
 
   // No design is ever flown through air of its own.
   claim every flock in @flocks { flock.air == @air }
@@ -47,6 +52,7 @@ pub fn Contest.begin_round(edit self, lineup: [Entry], recording: Recording) {
   @stragglers.append(replace(edit @flocks, lineup.map(entry => Flock(entry, recording))))
   @air = Air { recording, tick: 0 }
   @shakes = []
+  @age = 0
 }
 
 pub fn Contest.shake(edit self) {
@@ -65,7 +71,7 @@ pub fn Contest.shake(edit self) {
 pub fn Contest.step(edit self) -> List<Arrival> {
   claim @ledger.aloft + result.size == old @ledger.aloft
     and @ledger.released == old @ledger.released
-  claim @air == Air { ..old @air, tick: old @air.tick + 1 }
+  claim @air == Air { ..old @air, tick: if @shakes.is_empty() { 0 } else { old @air.tick + 1 } }
   claim @lineup() == old @lineup() and @shakes == old @shakes
   claim @seeds_per_shake == old @seeds_per_shake
 
@@ -82,7 +88,8 @@ pub fn Contest.step(edit self) -> List<Arrival> {
   arrivals.append(step_all(edit @stragglers))
   @stragglers.retain(flock => count_aloft(flock) > 0)
   settle_all(edit @ledger, arrivals)
-  @air.tick += 1
+  if not @shakes.is_empty() { @air.tick += 1 }
+  @age += 1
   arrivals
 }
 
@@ -119,7 +126,7 @@ fn step_all(edit flocks: [Flock]) -> List<Arrival> {
   claim flocks.sum(count_aloft) + result.size == (old flocks).sum(count_aloft)
   claim every index, flock in flocks {
     flock.entry == (old flocks)[index].entry
-      and flock.air == Air { ..(old flocks)[index].air, tick: (old flocks)[index].air.tick + 1 }
+      and flock.air == (old flocks)[index].next_air()
       and flock.shaken_at == (old flocks)[index].shaken_at
       and flock.tally.released == (old flocks)[index].tally.released
   }

@@ -24,6 +24,9 @@ pub type Flock {
   claim @landings.size == forest.column_count and @landings.sum() == @tally.sunlit + @tally.shaded
   claim @crossings.size == 2 and @crossings.sum() == @tally.blown_away
 
+  // The tape waits at its start for the first shake.
+  claim @air.tick >= 0 and if @shaken_at.is_empty() { @air.tick == 0 and @tally.released == 0 }
+
   // No copy is in the air twice over.
   claim every later, seed in @seeds {
     seed.number < @tally.released
@@ -55,7 +58,7 @@ pub fn Flock.release(edit self, count: Size) {
 pub fn Flock.step(edit self) -> List<Ending> {
   claim @seeds.size + result.size == old @seeds.size
   claim @entry == old @entry and @shaken_at == old @shaken_at
-  claim @air == Air { ..old @air, tick: old @air.tick + 1 }
+  claim @air == old @next_air()
   claim @tally.released == old @tally.released
   claim @tally.points
     == old @tally.points + result.sum(it => tally.points_for(it, @entry.design.kernel))
@@ -91,8 +94,12 @@ pub fn Flock.step(edit self) -> List<Ending> {
     endings.push(ending)
   }
 
-  @air.tick += 1
+  if not @shaken_at.is_empty() { @air.tick += 1 }
   endings
+}
+
+pub spec fn Flock.next_air(self) -> Air {
+  if @shaken_at.is_empty() { @air } else { Air { ..@air, tick: @air.tick + 1 } }
 }
 
 // The last seed's comes first.

@@ -263,11 +263,13 @@ fn Game.begin_round(edit self, recording: Recording) {
 pub fn Game.step(edit self) {
   // Each landing adds one fleck to its own recording's carpet, and nothing else adds any.
   claim @has_painted(old @contest.next_arrivals(), old @carpet)
-  claim @contest.air == Air { ..old @contest.air, tick: old @contest.air.tick + 1 }
   claim @contest.lineup() == old @contest.lineup() and @has_settings_of(old self)
 
+  // The tape runs on, unless the round is waiting for its first shake.
+  spec now = if old @contest.shakes.is_empty() { 0 } else { old @contest.air.tick + 1 }
+  claim @contest.air == Air { ..old @contest.air, tick: now }
+
   // The tree shakes itself just when it's had 19 seconds' rest and no more than one shake is aloft.
-  spec now = old @contest.air.tick + 1
   spec left_aloft = old @contest.ledger.aloft - old @contest.next_arrivals().size
   spec shakes_itself = old @keeps_shaking
     and left_aloft <= 4 * old @contest.seeds_per_shake

@@ -142,6 +142,21 @@ test "a recording that's chosen while the air is full gets its first shake once 
   expect game.contest.shakes.size == 1 and game.contest.ledger.released == 80
 }
 
+test "a round holds its tape at the start until its first shake, whoever shakes" {
+  var game = Game(5)
+  game.keeps_shaking = each(true, false)
+  for _ in 0..2 { game.shake() }
+  game.play(:evening)
+  while game.contest.shakes.is_empty() and game.contest.ledger.aloft > 0 {
+    expect game.contest.air.tick == 0
+    game.step()
+  }
+
+  if not game.keeps_shaking { game.shake() }
+  run_for(edit game, 1)
+  expect game.contest.shakes == [0] and game.contest.air == Air { recording: :evening, tick: 60 }
+}
+
 test "designs that find no room in the air rake no paint, whatever recording is chosen" {
   var game = Game(10)
   run_for(edit game, 15)
