@@ -1,4 +1,5 @@
 // All the copies of one design that have been released in a round.
+import ./design { Design }
 import ./entry { Entry }
 import ./forest { Column, Edge }
 import ./seed { Ending, Seed }
@@ -7,7 +8,8 @@ import ./wind { Air, Recording }
 
 // `air` is its own round's recording, which runs on for it after that round is over. `landings`
 // counts the seeds on each column of ground, and `crossings` those that blew out over each edge.
-// `shaken_at` has the tick of each shake.
+// `shaken_at` has the tick of each shake. `trial` has how each seed of the first shake ended, by
+// its number, or none while it flies.
 pub type Flock {
   pub readonly entry: Entry,
   pub readonly air: Air,
@@ -16,6 +18,7 @@ pub type Flock {
   pub readonly landings: List<Int>,
   pub readonly crossings: List<Int> = [0, 0],
   pub readonly shaken_at: List<Int> = [],
+  pub readonly trial: List<Ending?> = [],
 }
   // The seeds that the tally calls aloft are really there.
   claim @tally.aloft == @seeds.size
@@ -33,6 +36,23 @@ pub type Flock {
       and every earlier in 0..later { @seeds[earlier].number != seed.number }
   }
 
+  // The trial is waiting for just those of its seeds that are aloft.
+  claim @trial.size <= @tally.released
+  claim @trial_aloft() == @seeds.count(seed => seed.number < @trial.size)
+
+  // Each of its seeds is where it would be if it had flown alone, or ended as it would have.
+  claim every seed in @seeds {
+    seed.number >= 0
+      and if seed.number < @trial.size {
+        @trial[seed.number] is none
+          and identical(journey(@entry.design, seed.number, @air), Moved { seed, ending: none })
+      }
+  }
+
+  claim every number, ending in @trial {
+    ending is none or identical(ending, journey(@entry.design, number, @air).ending)
+  }
+
 pub fn Flock.new(entry: Entry, recording: Recording) -> Flock {
   Flock { entry, air: Air { recording, tick: 0 }, landings: List.filled(forest.column_count, 0) }
 }
@@ -43,6 +63,12 @@ pub fn Flock.release(edit self, count: Size) {
   claim @tally.released == old @tally.released + count
   claim @tally.points == old @tally.points and @landings == old @landings
   claim @crossings == old @crossings
+  claim if old @shaken_at.is_empty() {
+    @trial.size == count and @trial_aloft() == count
+  } else {
+    identical(@trial, old @trial)
+  }
+
   claim identical(@seeds[..old @seeds.size], old @seeds)
   claim every k in 0..count {
     identical(@seeds[old @seeds.size + k], Seed(@entry.design, old @tally.released + k))
@@ -51,13 +77,14 @@ pub fn Flock.release(edit self, count: Size) {
   (design, first) = (@entry.design, @tally.released)
   @seeds.append(List.filled_by(count, k => Seed(design, first + k)))
   @tally.release(count)
+  if @shaken_at.is_empty() { @trial = List.filled(count, none) }
   @shaken_at.push(@air.tick)
 }
 
 // Moves every seed on by one tick, and returns an ending for each one that's no longer aloft.
 pub fn Flock.step(edit self) -> List<Ending> {
   claim @seeds.size + result.size == old @seeds.size
-  claim @entry == old @entry and @shaken_at == old @shaken_at
+  claim @entry == old @entry and @shaken_at == old @shaken_at and @trial.size == old @trial.size
   claim @air == old @next_air()
   claim @tally.released == old @tally.released
   claim @tally.points
@@ -87,7 +114,8 @@ pub fn Flock.step(edit self) -> List<Ending> {
     invariant every at in index..@seeds.size { flew_on_from(old @seeds, air, @seeds[at]) }
 
     ending = @seeds[index].step(air) else continue
-    _ = @seeds.swap_remove(index)
+    number = @seeds.swap_remove(index).number
+    if number < @trial.size { @trial[number] = ending }
     @tally.settle(ending, @entry.design.kernel)
     if ending is :landed(spot) { @landings[spot.column] += 1 }
     if ending is :blown_away(edge) { @crossings[Int(edge)] += 1 }
@@ -102,6 +130,16 @@ pub spec fn Flock.next_air(self) -> Air {
   if @shaken_at.is_empty() { @air } else { Air { ..@air, tick: @air.tick + 1 } }
 }
 
+pub fn Flock.trial_aloft(self) -> Int { @trial.count(ending => ending is none) }
+
+// What has become of a copy that set out at the start of a recording, with nothing else around it.
+pub spec fn journey(design: Design, number: Int, air: Air) -> Moved {
+  if air.tick <= 0 { return Moved { seed: Seed(design, number), ending: none } }
+  before = Air { ..air, tick: air.tick - 1 }
+  so_far = journey(design, number, before)
+  if so_far.ending is none { moved(so_far.seed, before) } else { so_far }
+}
+
 // The last seed's comes first.
 pub spec fn endings_of(seeds: [Seed], air: Air) -> [Ending] {
   first = seeds.first() else return []
@@ -113,7 +151,7 @@ spec fn flew_on_from(seeds: [Seed], air: Air, seed: Seed) -> Bool {
   any earlier in seeds { identical(moved(earlier, air), Moved { seed, ending: none }) }
 }
 
-data Moved { seed: Seed, ending: Ending? }
+pub data Moved { seed: Seed, ending: Ending? }
 
 // A claim can't call a function that edits its argument, so this steps a copy.
 fn moved(take seed: Seed, air: Air) -> Moved {
@@ -168,9 +206,15 @@ pub fn Flock.longest(self) -> Reach? {
     }
   }
 
-  var longest = farthest_of(@landings).map(meters => Reach { meters, is_crossing: false })
+  longest_of(@landings, @crossings)
+}
+
+pub fn longest_of(landings: [Int], crossings: [Int]) -> Reach? {
+  proved require landings.size == forest.column_count and crossings.size == 2
+
+  var longest = farthest_of(landings).map(meters => Reach { meters, is_crossing: false })
   for edge in [Edge.left, Edge.right] {
-    if @has_crossed(edge) and edge.meters >= (longest?.meters else 0) {
+    if crossings[Int(edge)] > 0 and edge.meters >= (longest?.meters else 0) {
       longest = Reach { meters: edge.meters, is_crossing: true }
     }
   }
@@ -200,4 +244,4 @@ spec fn is_farthest(farthest: Int?, landings: [Int]) -> Bool {
     and any column, count in landings { count > 0 and (column / 2 - 30).abs() == meters }
 }
 
-fn Flock.has_crossed(self, edge: Edge) -> Bool { @crossings[Int(edge)] > 0 }
+spec fn Flock.has_crossed(self, edge: Edge) -> Bool { @crossings[Int(edge)] > 0 }
