@@ -1,9 +1,12 @@
 // The designs that are being compared, and the air that they share. A round lasts until a design or
-// the recording changes, and its scores are the only ones that are ever set side by side.
+// the recording changes. Of different rounds, only the trials in the notebook can be compared.
+import ./design { Design }
 import ./entry { Entry }
 import ./flock { Flock, endings_of }
+import ./notebook { Notebook }
 import ./seed { Ending }
 import ./tally { Tally }
+import ./trial { Trial }
 import ./wind { Air, Recording }
 
 pub data Arrival { entry: Entry, recording: Recording, ending: Ending }
@@ -19,6 +22,7 @@ pub type Contest {
   pub readonly flocks: List<Flock> = [],
   pub readonly stragglers: List<Flock> = [],
   pub readonly ledger: Tally = Tally(),
+  pub readonly notebook: Notebook = Notebook(),
 }
   // Each design has had the same number of seeds, released at the same moments of the recording.
   claim every flock in @flocks {
@@ -63,6 +67,7 @@ pub fn Contest.shake(edit self) {
   claim identical(@stragglers, old @stragglers) and @has_flights_of(old self)
 
   for edit flock in @flocks { flock.release(@seeds_per_shake) }
+  for flock in @flocks { @notebook.note_release(flock.entry.design) }
   @ledger.release(@flocks.size * @seeds_per_shake)
   @shakes.push(@air.tick)
 }
@@ -86,11 +91,26 @@ pub fn Contest.step(edit self) -> List<Arrival> {
 
   var arrivals = step_all(edit @flocks)
   arrivals.append(step_all(edit @stragglers))
+  for flock in @stragglers { @notebook.note_result(flock) }
+  for flock in @flocks { @notebook.note_result(flock) }
   @stragglers.retain(flock => count_aloft(flock) > 0)
   settle_all(edit @ledger, arrivals)
   if not @shakes.is_empty() { @air.tick += 1 }
   @age += 1
   arrivals
+}
+
+// Another try never hides a result. Of several that are under way, this counts the earliest.
+pub fn Contest.trial_of(self, design: Design, recording: Recording) -> Trial {
+  if @notebook.scores.get((design, recording)) is some(score) { return :scored(score) }
+  earliest = @stragglers.first_where(flock => is_trying(flock, design, recording))
+    else @flocks.first_where(flock => is_trying(flock, design, recording))
+    else return :untried
+  :flying(earliest.trial_aloft())
+}
+
+fn is_trying(flock: Flock, design: Design, recording: Recording) -> Bool {
+  flock.entry.design == design and flock.air.recording == recording and flock.trial_aloft() > 0
 }
 
 // Every seed that was aloft `earlier` is just as it was, with the same color and the same air.

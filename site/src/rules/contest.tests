@@ -67,3 +67,27 @@ test "a shake's seeds end just as they would have if no new round had begun" (
   expect expected.size == 5 and expected.all(it => it.recording == recording)
   expect arrivals.filter(it => it.entry == glider) == expected
 }
+
+test "of two trials under way the earlier is counted, and a third doesn't hide their result" {
+  var contest = Contest(30)
+  contest.begin_round([glider], :morning)
+  expect contest.trial_of(glider.design, :morning) == :untried
+  contest.shake()
+  while contest.ledger.aloft > 20 { _ = contest.step() }
+  left = contest.ledger.aloft
+
+  contest.begin_round([glider], :morning)
+  contest.shake()
+  expect contest.trial_of(glider.design, :morning) == :flying(left)
+  expect contest.trial_of(glider.design, :noon) == :untried
+
+  while not contest.stragglers.is_empty() { _ = contest.step() }
+  result = contest.trial_of(glider.design, :morning)
+  expect result is :scored(_) and contest.ledger.aloft > 0
+
+  contest.begin_round([glider], :morning)
+  contest.shake()
+  expect contest.trial_of(glider.design, :morning) == result
+  _ = run_for(edit contest, 90)
+  expect contest.trial_of(glider.design, :morning) == result
+}

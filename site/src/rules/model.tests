@@ -1,4 +1,5 @@
-// A plain model of the carpets and the trees, in which each seed has a tape of its own.
+// A plain model of the carpets, the trees and the notebook, in which each seed has a tape of its
+// own.
 import ./bench { Slot }
 import ./carpet
 import ./design { Design, Share }
@@ -6,9 +7,10 @@ import ./entry { Entry, Hue }
 import ./forest { Spot }
 import ./game { Game, Snag }
 import ./seed { Seed }
+import ./trial { Score, Trial }
 import ./wind { Air, Recording }
 
-data Flyer { entry: Entry, seed: Seed, air: Air }
+data Flyer { entry: Entry, seed: Seed, air: Air, is_on_trial: Bool }
 
 type Model {
   flyers: List<Flyer> = [],
@@ -16,6 +18,8 @@ type Model {
   landings: List<(Recording, Hue, Spot)> = [],
   snags: List<(Recording, Snag)> = [],
   released: Int = 0,
+  designs: Set<Design> = Set(),
+  finished: Set<(Design, Recording)> = Set(),
 }
 
 // If the game has just shaken the tree, this releases the same seeds.
@@ -29,7 +33,10 @@ fn Model.copy_shake(edit self, game: Game) {
       @snags.retain(((_, snag)) => snag.entry.hue != entry.hue)
     }
 
-    @flyers.push(Flyer { entry, seed: Seed(entry.design, round.shakes.size - 1), air: round.air })
+    number = round.shakes.size - 1
+    seed = Seed(entry.design, number)
+    @flyers.push(Flyer { entry, seed, air: round.air, is_on_trial: number == 0 })
+    _ = @designs.add(entry.design)
     @released += 1
   }
 }
@@ -39,7 +46,7 @@ fn Model.step(edit self) {
     (entry, air) = (@flyers[index].entry, @flyers[index].air)
     @flyers[index].air.tick += 1
     ending = @flyers[index].seed.step(air) else continue
-    _ = @flyers.remove(index)
+    if @flyers.remove(index).is_on_trial { _ = @finished.add((entry.design, air.recording)) }
     if @owners.get(entry.hue) != entry.design { continue }
     match ending {
       :landed(spot) => @landings.push((air.recording, entry.hue, spot))
@@ -49,10 +56,37 @@ fn Model.step(edit self) {
   }
 }
 
+// A result is worked out afresh from the design and the recording, and from nothing else.
+fn Model.trial_of(self, design: Design, recording: Recording) -> Trial {
+  if @finished.has((design, recording)) {
+    var seed = Seed(design, 0), air = Air { recording, tick: 0 }
+    loop {
+      if seed.step(air) is some(ending) { return :scored(Score([some(ending)], design.kernel)) }
+      air.tick += 1
+    }
+  }
+
+  is_flying = @flyers.any(
+    it => it.is_on_trial and it.entry.design == design and it.air.recording == recording
+  )
+  if is_flying { :flying(1) } else { :untried }
+}
+
 type Pause = Int where 0 <= it <= 900
 
 // A child stretches some wings, chooses a recording or else shakes the tree, and watches a while.
 data Turn { wings: List<(Slot, Share)>, recording: Recording?, ticks: Pause }
+
+fn take_turn(turn: Turn, edit game: Game, edit model: Model) {
+  for (slot, wing) in turn.wings { game.reshape(slot, Design(wing, slot * 4 - 5)) }
+  if turn.recording is some(recording) { game.play(recording) } else { game.shake() }
+  model.copy_shake(game)
+  for _ in 0..turn.ticks {
+    game.step()
+    model.step()
+    model.copy_shake(game)
+  }
+}
 
 test "whatever a child does, each recording keeps just what its own seeds would have left alone" (
   turns: List<Turn>,
@@ -61,15 +95,7 @@ test "whatever a child does, each recording keeps just what its own seeds would 
   var game = Game(1), model = Model {}
   model.copy_shake(game)
   for turn in turns {
-    for (slot, wing) in turn.wings { game.reshape(slot, Design(wing, slot * 4 - 5)) }
-    if turn.recording is some(recording) { game.play(recording) } else { game.shake() }
-    model.copy_shake(game)
-    for _ in 0..turn.ticks {
-      game.step()
-      model.step()
-      model.copy_shake(game)
-    }
-
+    take_turn(turn, edit game, edit model)
     expect game.contest.ledger.aloft == model.flyers.size
   }
 
@@ -84,5 +110,21 @@ test "whatever a child does, each recording keeps just what its own seeds would 
     caught = model.snags.filter(it => it.0 == recording).map(it => it.1)
     expect game.snags_in(recording).size == caught.size
     expect caught.all(snag => game.snags_in(recording).has(snag))
+  }
+}
+
+test "whatever a child does, the notebook has each design's trials as they'd have gone alone" (
+  turns: List<Turn>,
+) {
+  set_time_limit(10m)
+  var game = Game(1), model = Model {}
+  model.copy_shake(game)
+  for turn in turns { take_turn(turn, edit game, edit model) }
+
+  expect game.contest.notebook.designs == model.designs.keys()
+  for design in model.designs {
+    for recording in Recording.all {
+      expect game.contest.trial_of(design, recording) == model.trial_of(design, recording)
+    }
   }
 }

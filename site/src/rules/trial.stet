@@ -9,6 +9,9 @@ import ./tally
 // A trial's result.
 pub data Score { points: Int, usual: Int?, longest: Reach? }
 
+// How far a design has got in one recording.
+pub type Trial = untried | flying(seeds: Int) | scored(Score)
+
 // `endings` is a flock's trial, once all of its seeds have ended.
 pub fn Score.new(endings: [Ending?], kernel: Share) -> Score {
   claim result.points == endings.sum(ending => points_for(ending, kernel))
