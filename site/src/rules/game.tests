@@ -1,10 +1,6 @@
 import ./design { Notch, Share }
-import ./playing { fresh_game, wait_for_all }
+import ./playing { fresh_game, run_for, wait_for_all }
 import ./seed { Ending, Seed }
-
-fn run_for(edit game: Game, seconds: Int) {
-  for _ in 0..seconds * 60 { game.step() }
-}
 
 fn paint_in(game: Game, recording: Recording, hue: Hue) -> Int {
   counts = game.carpet.counts_in(recording)

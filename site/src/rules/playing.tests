@@ -1,4 +1,5 @@
 // Helpers for the tests that play a game.
+import ./design { Design }
 import ./game { Game }
 
 // The game of a fresh page, with Keep shaking switched off at once.
@@ -8,6 +9,17 @@ pub fn fresh_game() -> Game {
   game
 }
 
+pub fn run_for(edit game: Game, seconds: Int) {
+  for _ in 0..seconds * 60 { game.step() }
+}
+
 pub fn wait_for_all(edit game: Game) {
   while game.contest.ledger.aloft > 0 { game.step() }
+}
+
+// Puts these designs on the first tabs, shakes the tree, and waits.
+pub fn try_out(edit game: Game, designs: [Design]) {
+  for slot, design in designs { game.reshape(slot, design) }
+  game.shake()
+  wait_for_all(edit game)
 }

@@ -12,6 +12,10 @@ pub data Score { points: Int, usual: Int?, longest: Reach? }
 // How far a design has got in one recording.
 pub type Trial = untried | flying(seeds: Int) | scored(Score)
 
+pub fn Trial.score(self) -> Score? {
+  if self is :scored(score) { score } else { none }
+}
+
 // `endings` is a flock's trial, once all of its seeds have ended.
 pub fn Score.new(endings: [Ending?], kernel: Share) -> Score {
   claim result.points == endings.sum(ending => points_for(ending, kernel))
