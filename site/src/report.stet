@@ -8,14 +8,16 @@ import ./rules/flock { Reach, usual_of }
 import ./rules/game { Game }
 import ./rules/tally { Tally }
 import ./rules/wind { Recording }
+import ./verdict { Verdict }
 
 pub data Progress { hue: Hue, tally: Tally, usual: Int?, longest: Reach? }
 
-// `lineup` and `can_follow` are about what's on the bench, and `round` is how the designs that last
+// `lineup`, `can_follow` and `verdicts` are about what's on the bench, and `round` is how the designs that last
 // flew are doing.
 pub data Report {
   lineup: List<Entry>,
   can_follow: List<Bool>,
+  verdicts: List<Verdict>,
   round: List<Progress>,
   ledger: Tally,
   recording: Recording,
@@ -47,6 +49,7 @@ pub fn Report.new(game: Game) -> Report {
   Report {
     lineup: game.bench.lineup(),
     can_follow: List.filled_by(bench.slot_count, slot => quarry.pick(game, slot) is not none),
+    verdicts: List.filled_by(bench.slot_count, slot => Verdict(game, slot)),
     round: game.contest.flocks.map(copies => Progress {
       hue: copies.entry.hue,
       tally: copies.tally,

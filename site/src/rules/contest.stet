@@ -67,7 +67,7 @@ pub fn Contest.shake(edit self) {
   claim identical(@stragglers, old @stragglers) and @has_flights_of(old self)
 
   for edit flock in @flocks { flock.release(@seeds_per_shake) }
-  for flock in @flocks { @notebook.note_release(flock.entry.design) }
+  for slot, flock in @flocks { @notebook.note_release(slot, flock.entry.design) }
   @ledger.release(@flocks.size * @seeds_per_shake)
   @shakes.push(@air.tick)
 }

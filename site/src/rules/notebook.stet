@@ -4,10 +4,12 @@ import ./flock { Flock }
 import ./trial { Score }
 import ./wind { Recording }
 
-// `designs` are in the order of their first release.
+// `designs` are in the order of their first release. `releases` has each design that each tab has
+// released, in the order of their latest.
 pub type Notebook {
   pub readonly designs: List<Design> = [],
   pub readonly scores: Map<(Design, Recording), Score> = Map(),
+  releases: List<(Int, Design)> = [],
 }
   // No design has two rows.
   claim every later, design in @designs {
@@ -16,11 +18,18 @@ pub type Notebook {
 
 pub fn Notebook.new() -> Notebook { Notebook {} }
 
-pub fn Notebook.note_release(edit self, design: Design) {
+pub fn Notebook.note_release(edit self, slot: Int, design: Design) {
   claim @designs == old @designs + (if old @designs.has(design) { [] } else { [design] })
   claim identical(@scores, old @scores)
 
   if not @designs.has(design) { @designs.push(design) }
+  @releases.retain(release => release != (slot, design))
+  @releases.push((slot, design))
+}
+
+// The latest design, other than this one, that the tab has released.
+pub fn Notebook.seed_before(self, slot: Int, design: Design) -> Design? {
+  (try @releases.last_where(((tab, released)) => tab == slot and released != design)).1
 }
 
 // Writes down the result of the flock's trial if that's over, and is the first of its kind.

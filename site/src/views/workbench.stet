@@ -55,6 +55,9 @@ pub view Workbench() {
       </div>
       <Preview shape={@shape}/>
     </tabs.Panel>
+    <footer>
+      <p class="verdict">{exhibit.summary.verdicts[exhibit.slot].in_words()}</p>
+    </footer>
   </section>
 }
 

@@ -22,6 +22,16 @@ test "the sliders reshape just the chosen design, which takes a new color" {
   expect tab.texts(role(:tab)) == ["Poppy", "Gold", "Pink", "Violet"]
 }
 
+test "the line at the bench tells of the chosen tab's design" {
+  tab = open_tab("/")
+  line = css(".verdict")
+  expect tab.texts(line) == ["Its trial has 1,000 still flying."]
+  tab.type("Weight", "1")
+  expect tab.texts(line) == ["Not tried in these gusts yet."]
+  tab.click(role(:tab, "Gold"))
+  expect tab.texts(line) == ["Its trial has 1,000 still flying."]
+}
+
 // `from` and `to` are in the drawing's units, as `point_at` takes them for an SVG.
 fn drag_on_specimen(tab: BrowserTab, from: F64, to: F64) {
   tab.point_at(css(".specimen"), from, 0.0)
