@@ -10,7 +10,7 @@ view Page() {
     <div class="dock">
       <Workbench/>
       <Shaker/>
-      <Scoreboard/>
+      <div class="board"><Scoreboard/></div>
     </div>
   </main>
 }

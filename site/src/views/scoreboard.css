@@ -15,7 +15,3 @@ small { color: var(--muted-foreground); font-size: 0.85em; }
 /* There's no room for an arrow, so the column that's sorted is underlined. */
 .scoreboard :global(th button svg) { display: none; }
 .scoreboard :global(th[aria-sort$="scending"] button) { text-decoration: underline; }
-
-@media (42rem <= width < 70.5rem) {
-  .scoreboard { grid-column: 1 / -1; }
-}

@@ -7,3 +7,8 @@ select { width: 100%; }
 .tape { display: flex; flex: auto; align-items: end; gap: 1px; height: 0.6rem; max-height: 1.9rem; }
 .tape span { flex: 1; border-radius: 2px 2px 0 0; background: #5b7f8c; }
 .tape .playing { background: #fff; }
+
+@media (58.5rem <= width < 70.5rem) and (height >= 36rem) {
+  .shaker { display: grid; grid-area: 2 / 1 / auto / -1; grid-template-columns: auto minmax(0, 2fr) 10rem minmax(0, 1fr) auto; align-items: center; gap: 0.75rem; min-height: 0; }
+  .tape { height: 1.9rem; }
+}

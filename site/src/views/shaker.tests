@@ -52,7 +52,7 @@ test "a design that has its own old color back rakes nothing, so there's no warn
 test "a warning doesn't move the controls from under a child's finger" {
   set_time_limit(5m)
   tab = open_tab("/")
-  tab.resize(each(1140, 1600, 800), 780)
+  tab.resize(each(1140, 1600, 1024, 800), 780)
   shake_four_new_designs(tab)
   place = tab.bounding_box(css(".specimen"))
   for hue in ["Pink", "Snow", "Blue", "Orange"] { stretch(tab, hue, 5) }
