@@ -6,7 +6,7 @@ body { margin: 0; background: #171311; }
 main { display: grid; grid-template: minmax(16rem, 1fr) auto / minmax(0, 1fr); height: 100dvh; }
 
 .dock { display: grid; grid-template-columns: minmax(22rem, 29rem) minmax(11rem, 16rem) minmax(33rem, 48rem); justify-content: center; gap: 1.25rem; padding: 0.25rem 1rem 0.75rem; }
-.board { display: grid; grid-template-columns: minmax(0, 1fr); }
+.board { display: grid; grid-template-columns: minmax(0, 1fr); min-height: 13.75rem; }
 .swatch { display: inline-block; flex: none; width: 1.1em; height: 0.65em; border-radius: 100% 20%; }
 
 /* On a small screen the forest stays in sight, and the controls scroll under it. */
@@ -25,4 +25,7 @@ main { display: grid; grid-template: minmax(16rem, 1fr) auto / minmax(0, 1fr); h
 
 @media (width < 42rem) {
   .dock { grid-template-columns: minmax(0, 1fr); }
+
+  /* The notebook opens just under its button, where the bench is still in view. */
+  .board.open { grid-row: 2; min-height: 12.25rem; margin-top: -1.25rem; }
 }

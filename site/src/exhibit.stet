@@ -81,7 +81,7 @@ pub fn stretch_wing(wing: Share) { reshape(Design(wing, @chosen.design.balance))
 
 pub fn slide_weight(balance: Notch) { reshape(Design(@chosen.design.wing, balance)) }
 
-fn reshape(shape: Design) {
+pub fn reshape(shape: Design) {
   @game.reshape(@slot, shape)
   publish()
 }

@@ -1,5 +1,6 @@
 // Tests of what fits on a screen.
-import test_tabs { BoundingBox, BrowserTab, css, open_tab }
+import test_tabs { BoundingBox, BrowserTab, css, open_blank_tab, open_tab, wait }
+import ./looking { make_design, open_resting_forest, wait_for_seeds }
 
 with test_tabs
 
@@ -26,4 +27,66 @@ test "the forest, the bench, the shaker and the whole scoreboard fit on a screen
 
   expect tab.bounding_box(css("canvas")).height > 450.0
   expect not tab.overflows_horizontally(css("html, .dock, .scoreboard > *, tbody tr > *"))
+}
+
+// The rows that are wholly in the notebook's box, below its headings.
+fn count_rows_shown(tab: BrowserTab) -> Int {
+  (box, headings) =
+    (tab.bounding_box(css(".notebook")), tab.bounding_box(css("thead th:nth-child(3)")))
+  tab.bounding_boxes(css("tbody tr"))
+    .count(row => is_within(row, box) and row.y >= headings.y + headings.height - 1.0)
+}
+
+const scrollers = "html, .dock, .notebook > *, tbody tr > *"
+
+test "nine designs in, the notebook shows five rows beside the bench, and fits a phone" {
+  set_time_limit(20m)
+  tab = open_resting_forest()
+  wait(1s)
+  for slot, hue in ["Poppy", "Gold", "Teal", "Violet"] { make_design(tab, hue, 9 - slot, 6) }
+  tab.click("Shake the tree")
+  wait(5s)
+  make_design(tab, "Pink", 5, 6)
+  tab.click("Shake the tree")
+  wait_for_seeds(tab)
+
+  for width in [1024, 1366] {
+    tab.resize(width, 768)
+    places = tab.bounding_boxes(css("canvas, input"))
+    tab.click("Notebook")
+    expect tab.count(css("tbody tr")) == 9 and count_rows_shown(tab) >= 5
+    expect shows_all(tab, "canvas, input, .verdict, .notebook", width, 768)
+    expect tab.bounding_boxes(css("canvas, input")) == places
+    expect not tab.overflows_horizontally(css(scrollers))
+    tab.click("Notebook")
+  }
+
+  tab.resize(390, 844)
+  tab.click("Notebook")
+  expect shows_all(tab, "canvas, .workbench, .notebook", 390, 844)
+  expect not tab.overflows_horizontally(css(scrollers))
+  expect tab.bounding_boxes(css("tbody tr > *")).all(it => it.x >= 0.0 and it.x + it.width <= 390.0)
+
+  // This row is the eighth, so it has to be scrolled to.
+  expect tab.texts(css("tbody tr"))[7].starts_with("Wing 10 in the middle No paint 3,680")
+  tab.click("Bring back wing 10, in the middle")
+  expect tab.is_visible("Shake to try your new seed! Old Gold paint will go.")
+  expect tab.texts(css(".verdict")) == ["Trial: 3,680 points. 5,500 fewer than the seed before."]
+  tab.click("Notebook")
+  expect tab.has_text(css(".ledger"), "All 12,000 seeds")
+}
+
+test "five rows show on a touch screen too, even if one of them has four colors" {
+  set_time_limit(5m)
+  (tab, width) = (open_blank_tab(), each(1024, 1366))
+  tab.add_touch_screen()
+  tab.resize(width, 768)
+  tab.visit("/")
+  expect shows_all(tab, "canvas, .workbench, .shaker, tbody tr, .ledger", width, 768)
+
+  for hue in ["Poppy", "Gold", "Teal", "Violet"] { make_design(tab, hue, 18, -10) }
+  tab.click("Shake the tree")
+  tab.click("Notebook")
+  expect tab.texts(css(".paint"))[4] == "Pink Snow Blue Orange" and count_rows_shown(tab) == 5
+  expect not tab.overflows_horizontally(css(scrollers))
 }

@@ -1,5 +1,5 @@
 // Helpers for the tests that look at the picture.
-import test_tabs { BrowserTab, TestColor, css, open_blank_tab, wait }
+import test_tabs { BrowserTab, TestColor, css, open_blank_tab, role, wait }
 import vectors { vec3 }
 import ./rules/entry { Hue }
 import ./rules/game { Game }
@@ -59,4 +59,23 @@ pub fn game_after(ticks: Int, keeps_shaking: Bool = true) -> Game {
   game.keeps_shaking = keeps_shaking
   for _ in 0..ticks { game.step() }
   game
+}
+
+// A fresh page that doesn't draw, with Keep shaking switched off at once.
+pub fn open_resting_forest() -> BrowserTab {
+  tab = open_forest(is_drawing: false)
+  tab.set_frame_rate(30)
+  tab.click("Keep shaking")
+  tab
+}
+
+// The scoreboard has to be showing.
+pub fn wait_for_seeds(tab: BrowserTab) {
+  while not tab.has_text(css(".ledger"), "+ 0 flying") { wait(1s) }
+}
+
+pub fn make_design(tab: BrowserTab, hue: Str, wing: Int, weight: Int) {
+  tab.click(role(:tab, hue))
+  tab.type("Wing", "{wing}")
+  tab.type("Weight", "{weight}")
 }

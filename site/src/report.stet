@@ -1,6 +1,7 @@
 // The little that the controls show of a game. Views that read the game itself would be worked out
 // again on every frame.
 import ./quarry
+import ./rows { Row, rows_of }
 import ./rules/bench { Slot }
 import ./rules/entry { Entry, Hue }
 import ./rules/flight { ticks_per_second }
@@ -12,13 +13,14 @@ import ./verdict { Verdict }
 
 pub data Progress { hue: Hue, tally: Tally, usual: Int?, longest: Reach? }
 
-// `lineup`, `can_follow` and `verdicts` are about what's on the bench, and `round` is how the designs that last
-// flew are doing.
+// `lineup`, `can_follow` and `verdicts` are about what's on the bench, and `round` is how the
+// designs that last flew are doing. `rows` are the notebook's.
 pub data Report {
   lineup: List<Entry>,
   can_follow: List<Bool>,
   verdicts: List<Verdict>,
   round: List<Progress>,
+  rows: List<Row>,
   ledger: Tally,
   recording: Recording,
   seconds_played: Int,
@@ -56,6 +58,7 @@ pub fn Report.new(game: Game) -> Report {
       usual: usual_of(copies.landings),
       longest: copies.longest(),
     }),
+    rows: rows_of(game),
     ledger: game.contest.ledger,
     recording: game.contest.air.recording,
     seconds_played: game.contest.air.tick / ticks_per_second,

@@ -79,7 +79,7 @@ pub view Scoreboard() {
   </section>
 }
 
-fn in_meters(distance: Int?, or_more: Bool = false) -> Text {
+pub fn in_meters(distance: Int?, or_more: Bool = false) -> Text {
   meters = distance else return "–"
   if or_more { "{meters}+ m" } else { "{meters} m" }
 }

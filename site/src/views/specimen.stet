@@ -13,14 +13,18 @@ fn tip_of(shape: Design) -> F64 { stub + per_share * F64(shape.wing) }
 
 fn per_notch(shape: Design) -> F64 { 0.72 * tip_of(shape) / F64(farthest_notch) }
 
+fn kernel_of(shape: Design) -> F64 { per_notch(shape) * F64(shape.balance) }
+
+fn radius_of(shape: Design) -> F64 { 4.6 * F64(shape.kernel).sqrt() }
+
 fn x_of(event: PointerEvent) -> F64 { (event.x / max(event.width, 1.0) - 0.5) * drawing_width }
 
 pub view Specimen(shape: Design, on.stretch: Share, on.slide: Notch) {
   // What each finger holds, by its pointer's id.
   var grips = Map<Int, Grip>()
   live tip = tip_of(shape)
-  live kernel = per_notch(shape) * F64(shape.balance)
-  live radius = 4.6 * F64(shape.kernel).sqrt()
+  live kernel = kernel_of(shape)
+  live radius = radius_of(shape)
 
   fn grab(pointer: Int, x: F64) {
     @grips[pointer] = if (x - @kernel).abs() < (x.abs() - @tip).abs() { :kernel } else { :tip }
@@ -56,15 +60,25 @@ pub view Specimen(shape: Design, on.stretch: Share, on.slide: Notch) {
   </svg>
 }
 
+// The same seed, too small for veins. It's stretched upward so that its kernel shows.
+pub view Thumbnail(shape: Design) {
+  <svg viewBox="-140 -70 280 140" aria-hidden="true">
+    <Wing tip={tip_of(shape)} kernel={kernel_of(shape)} has_veins={false} transform="scale(1 1.7)"/>
+    <circle class="kernel tiny" cx={kernel_of(shape)} r={radius_of(shape) * 1.7}/>
+  </svg>
+}
+
 // The wing is broadest at the end that's far from the kernel, and its veins fan out from there.
-view Wing(tip: F64, kernel: F64) {
+view Wing(tip: F64, kernel: F64, has_veins: Bool = true, ...polygon) {
   live edge = List.filled_by(48, k => {
     angle = F64(k) * tau / 48.0
     (tip * angle.cos(), (8.0 + tip * 0.15) * angle.sin() * (1.0 - 0.8 * angle.cos() * kernel / tip))
   })
 
-  <polygon class="wing" points={@edge.map(((x, y)) => "{x},{y}").join(" ")}/>
-  for k, (x, y) in @edge key k {
-    <path class="vein" d="M {kernel} 0 Q {(kernel + x) / 2.0} {y * 0.15} {x} {y}"/>
+  <polygon class="wing" points={@edge.map(((x, y)) => "{x},{y}").join(" ")} .../>
+  if has_veins {
+    for k, (x, y) in @edge key k {
+      <path class="vein" d="M {kernel} 0 Q {(kernel + x) / 2.0} {y * 0.15} {x} {y}"/>
+    }
   }
 }

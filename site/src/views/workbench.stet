@@ -1,4 +1,5 @@
 // Where a child picks one of the four designs, and reshapes it.
+import icons { Icon }
 import widgets/tabs
 import ../exhibit
 import ../rules/bench
@@ -8,7 +9,7 @@ import ./specimen { Specimen }
 
 const slots = List.filled_by(bench.slot_count, slot => slot)
 
-pub view Workbench() {
+pub view Workbench(edit shows_notebook: Bool) {
   live shape = exhibit.chosen.design
 
   <section class="workbench" aria-label="Shape a seed" style.--hue={exhibit.chosen.hue.css}>
@@ -57,11 +58,14 @@ pub view Workbench() {
     </tabs.Panel>
     <footer>
       <p class="verdict">{exhibit.summary.verdicts[exhibit.slot].in_words()}</p>
+      <button aria-pressed={@shows_notebook} on.click={@shows_notebook = not @shows_notebook}>
+        <Icon name={icons.notebook_text}/>"Notebook"
+      </button>
     </footer>
   </section>
 }
 
-fn describe(balance: Notch) -> Text {
+pub fn describe(balance: Notch) -> Text {
   if balance == 0 { return "in the middle" }
   if balance > 0 { "{balance} forward" } else { "{-balance} back" }
 }

@@ -1,0 +1,119 @@
+// Every design that has been released, with its trials and the colors of its paint.
+import fields
+import extra/data_table { Query, column }
+import ../exhibit
+import ../rows { Row, starred_in, total_column }
+import ../rules/design { Design, Notch, Share }
+import ../rules/entry { Hue }
+import ../rules/wind { Recording }
+import ./scoreboard { in_meters }
+import ./specimen { Thumbnail }
+import ./workbench { describe }
+
+// A row as it's written. `points` has one for each recording, and then the total.
+data Line {
+  wing: Share,
+  balance: Notch,
+  hues: List<Hue>,
+  points: List<Figure>,
+  usual: Text,
+  longest: Text,
+}
+
+Line is fields.Fields
+
+data Figure { text: Text, has_star: Bool }
+
+fn lines_of(rows: [Row], chosen: Recording) -> List<Line> {
+  starred = List.filled_by(total_column + 1, at => starred_in(rows, at))
+  rows.map(row => {
+    score = row.trials[Int(chosen)].score()
+    Line {
+      wing: row.design.wing,
+      balance: row.design.balance,
+      hues: row.hues,
+      points: List.filled_by(starred.size, at => figure_of(row, at, starred[at])),
+      usual: in_meters(score?.usual),
+      longest: in_meters(score?.longest?.meters, or_more: score?.longest?.is_crossing == true),
+    }
+  })
+}
+
+fn figure_of(row: Row, at: Int, starred: Int?) -> Figure {
+  if row.points_in(at) is some(points) {
+    return Figure { text: points.with_commas(), has_star: starred == points }
+  }
+
+  is_flying = row.trials.get(at) is some(:flying(_))
+  Figure { text: if is_flying { "flying" } else { "–" }, has_star: false }
+}
+
+pub view Notebook() {
+  live chosen = exhibit.summary.recording
+  live lines = lines_of(exhibit.summary.rows, @chosen)
+  live columns = [
+    column("seed", "Seed", has_data: false),
+    column("paint", "Paint", has_data: false),
+    column("morning", "Morning", numeric: true, has_data: false),
+    column("noon", "Noon", numeric: true, has_data: false),
+    column("evening", "Evening", numeric: true, has_data: false),
+    column("total", "Total", numeric: true, has_data: false),
+    column("usual", "Usual", sortable: false, numeric: true),
+    column("longest", "Longest", sortable: false, numeric: true),
+    data_table.actions_column("Bring back"),
+  ]
+
+  // The rows are all on one page, since an unpaged table's can't vary in height.
+  live query = Query { page_size: @lines.size }
+  live table = data_table.table(@lines, line => "{line.wing} {line.balance}", @columns, @query)
+
+  <section class="notebook {@chosen.name}">
+    <header>
+      <h2>"Fair trials"</h2>
+      <small>"Order, Usual and Longest: {@chosen.title}"</small>
+    </header>
+    <data_table.Table table={@table} label="Fair trials" cards={false}>
+      view cell(line, field) {
+        match field {
+          "seed" => <Seed line={line}/>
+          "paint" => <Paint hues={line.hues}/>
+          "morning" => <Points figure={line.points[0]}/>
+          "noon" => <Points figure={line.points[1]}/>
+          "evening" => <Points figure={line.points[2]}/>
+          "total" => <Points figure={line.points[total_column]}/>
+          "usual" => "{line.usual}"
+          "longest" => "{line.longest}"
+          else => <button
+            aria-label="Bring back wing {line.wing}, {describe(line.balance)}"
+            on.click={exhibit.reshape(Design(line.wing, line.balance))}
+          >
+            "Bring back"
+          </button>
+        }
+      }
+    </data_table.Table>
+  </section>
+}
+
+view Seed(line: Line) {
+  <div class="seed" style.--hue={line.hues.first()?.css else "#8d857c"}>
+    <Thumbnail shape={Design(line.wing, line.balance)}/>
+    <span>"Wing {line.wing} " <small>{describe(line.balance)}</small></span>
+  </div>
+}
+
+view Paint(hues: List<Hue>) {
+  <div class="paint">
+    if hues.is_empty() { <span class="muted">"No paint"</span> }
+    for hue in hues {
+      <span><span class="swatch" style.background-color={hue.css}></span>" {hue.title}"</span>
+    }
+  </div>
+}
+
+view Points(figure: Figure) {
+  <span class.star={figure.has_star}>
+    if figure.has_star { "★" }
+    {figure.text}
+  </span>
+}
