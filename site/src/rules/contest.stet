@@ -22,7 +22,7 @@ pub type Contest {
   pub readonly flocks: List<Flock> = [],
   pub readonly stragglers: List<Flock> = [],
   pub readonly ledger: Tally = Tally(),
-  pub readonly notebook: Notebook = Notebook(),
+  pub readonly notebook: Notebook,
 }
   // Each design has had the same number of seeds, released at the same moments of the recording.
   claim every flock in @flocks {
@@ -38,9 +38,24 @@ pub type Contest {
   // Starting a new round loses no seed that's in the air.
   claim @ledger.aloft == @flocks.sum(count_aloft) + @stragglers.sum(count_aloft)
 
+  // A trial is one whole shake, and has its result as soon as it's over.
+  claim @notebook.seeds_per_trial == @seeds_per_shake
+  claim every flock in @flocks {
+    flock.trial.size == (if @shakes.is_empty() { 0 } else { @seeds_per_shake })
+      and @notebook.has_noted(flock)
+  }
+
+  claim every flock in @stragglers {
+    (flock.trial.is_empty() or flock.trial.size == @seeds_per_shake) and @notebook.has_noted(flock)
+  }
+
+  claim every pub method { @has_trials_of(old self) }
+
 fn count_aloft(flock: Flock) -> Int { flock.seeds.size }
 
-pub fn Contest.new(seeds_per_shake: Size) -> Contest { Contest { seeds_per_shake } }
+pub fn Contest.new(seeds_per_shake: Size) -> Contest {
+  Contest { seeds_per_shake, notebook: Notebook(seeds_per_shake) }
+}
 
 pub fn Contest.lineup(self) -> List<Entry> { @flocks.map(flock => flock.entry) }
 
@@ -65,6 +80,13 @@ pub fn Contest.shake(edit self) {
   claim @ledger.aloft == old @ledger.aloft + @flocks.size * @seeds_per_shake
   claim @lineup() == old @lineup() and @air == old @air and @seeds_per_shake == old @seeds_per_shake
   claim identical(@stragglers, old @stragglers) and @has_flights_of(old self)
+
+  // The designs that are released get a row, and no others do.
+  claim every design: Design {
+    @notebook.designs.has(design)
+      == (old @notebook.designs.has(design)
+        or any flock in @flocks { flock.entry.design == design })
+  }
 
   for edit flock in @flocks { flock.release(@seeds_per_shake) }
   for slot, flock in @flocks { @notebook.note_release(slot, flock.entry.design) }
@@ -91,8 +113,16 @@ pub fn Contest.step(edit self) -> List<Arrival> {
 
   var arrivals = step_all(edit @flocks)
   arrivals.append(step_all(edit @stragglers))
-  for flock in @stragglers { @notebook.note_result(flock) }
-  for flock in @flocks { @notebook.note_result(flock) }
+  @notebook.note_results(@stragglers)
+  @notebook.note_results(@flocks)
+  prove every flock in @stragglers { @notebook.has_noted(flock) }
+  prove every at, flock in old @stragglers {
+    if flock.trial_aloft() > 0 {
+      is_trying(@stragglers[at], flock.entry.design, flock.air.recording)
+        or @notebook.scores.has((flock.entry.design, flock.air.recording))
+    }
+  }
+
   @stragglers.retain(flock => count_aloft(flock) > 0)
   settle_all(edit @ledger, arrivals)
   if not @shakes.is_empty() { @air.tick += 1 }
@@ -102,6 +132,14 @@ pub fn Contest.step(edit self) -> List<Arrival> {
 
 // Another try never hides a result. Of several that are under way, this counts the earliest.
 pub fn Contest.trial_of(self, design: Design, recording: Recording) -> Trial {
+  spec all = @stragglers + @flocks
+  claim result.score() == @notebook.scores.get((design, recording))
+  claim (result == :untried) == not @has_tried(design, recording)
+  claim if result is :flying(seeds) {
+    all.first_where(flock => is_trying(flock, design, recording)) is some(flock)
+      and seeds == flock.seeds.count(seed => seed.number < @seeds_per_shake)
+  }
+
   if @notebook.scores.get((design, recording)) is some(score) { return :scored(score) }
   earliest = @stragglers.first_where(flock => is_trying(flock, design, recording))
     else @flocks.first_where(flock => is_trying(flock, design, recording))
@@ -111,6 +149,22 @@ pub fn Contest.trial_of(self, design: Design, recording: Recording) -> Trial {
 
 fn is_trying(flock: Flock, design: Design, recording: Recording) -> Bool {
   flock.entry.design == design and flock.air.recording == recording and flock.trial_aloft() > 0
+}
+
+spec fn Contest.has_tried(self, design: Design, recording: Recording) -> Bool {
+  @notebook.scores.has((design, recording))
+    or (any flock in @stragglers { is_trying(flock, design, recording) })
+    or any flock in @flocks { is_trying(flock, design, recording) }
+}
+
+// The notebook has all that it had `earlier`, and each trial that was under way still is, or else
+// has its result.
+pub spec fn Contest.has_trials_of(self, earlier: Contest) -> Bool {
+  @notebook.has_all_of(earlier.notebook) and every design: Design {
+    every recording: Recording {
+      if earlier.has_tried(design, recording) { @has_tried(design, recording) }
+    }
+  }
 }
 
 // Every seed that was aloft `earlier` is just as it was, with the same color and the same air.
@@ -146,8 +200,9 @@ fn step_all(edit flocks: [Flock]) -> List<Arrival> {
   claim flocks.sum(count_aloft) + result.size == (old flocks).sum(count_aloft)
   claim every index, flock in flocks {
     flock.entry == (old flocks)[index].entry
-      and flock.air == (old flocks)[index].next_air()
+      and flock.air == Air { ..(old flocks)[index].air, tick: (old flocks)[index].next_tick() }
       and flock.shaken_at == (old flocks)[index].shaken_at
+      and flock.trial.size == (old flocks)[index].trial.size
       and flock.tally.released == (old flocks)[index].tally.released
   }
 

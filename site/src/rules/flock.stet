@@ -85,7 +85,7 @@ pub fn Flock.release(edit self, count: Size) {
 pub fn Flock.step(edit self) -> List<Ending> {
   claim @seeds.size + result.size == old @seeds.size
   claim @entry == old @entry and @shaken_at == old @shaken_at and @trial.size == old @trial.size
-  claim @air == old @next_air()
+  claim @air == Air { ..old @air, tick: old @next_tick() }
   claim @tally.released == old @tally.released
   claim @tally.points
     == old @tally.points + result.sum(it => tally.points_for(it, @entry.design.kernel))
@@ -112,6 +112,29 @@ pub fn Flock.step(edit self) -> List<Ending> {
     invariant every at in 0..index { identical(@seeds[at], (old @seeds)[at]) }
     invariant identical(endings, endings_of((old @seeds)[index..], air))
     invariant every at in index..@seeds.size { flew_on_from(old @seeds, air, @seeds[at]) }
+    invariant @trial.size == old @trial.size
+    invariant every seed in @seeds {
+      seed.number >= 0 and if seed.number < @trial.size { @trial[seed.number] is none }
+    }
+
+    invariant every later, seed in @seeds {
+      every earlier in 0..later { @seeds[earlier].number != seed.number }
+    }
+
+    invariant every number, ending in @trial {
+      ending is none or identical(ending, onward(journey(@entry.design, number, air), air).ending)
+    }
+
+    invariant every at in index..@seeds.size {
+      seed = @seeds[at]
+      seed.number >= @trial.size
+        or identical(onward(journey(@entry.design, seed.number, air), air), Moved {
+          seed,
+          ending: none,
+        })
+    }
+
+    invariant @trial.count(it => it is none) == @seeds.count(seed => seed.number < @trial.size)
 
     ending = @seeds[index].step(air) else continue
     number = @seeds.swap_remove(index).number
@@ -126,18 +149,41 @@ pub fn Flock.step(edit self) -> List<Ending> {
   endings
 }
 
-pub spec fn Flock.next_air(self) -> Air {
-  if @shaken_at.is_empty() { @air } else { Air { ..@air, tick: @air.tick + 1 } }
+pub spec fn Flock.next_tick(self) -> Int {
+  if @shaken_at.is_empty() { 0 } else { @air.tick + 1 }
 }
 
 pub fn Flock.trial_aloft(self) -> Int { @trial.count(ending => ending is none) }
 
 // What has become of a copy that set out at the start of a recording, with nothing else around it.
 pub spec fn journey(design: Design, number: Int, air: Air) -> Moved {
+  decreases air.tick
+
   if air.tick <= 0 { return Moved { seed: Seed(design, number), ending: none } }
   before = Air { ..air, tick: air.tick - 1 }
-  so_far = journey(design, number, before)
-  if so_far.ending is none { moved(so_far.seed, before) } else { so_far }
+  onward(journey(design, number, before), before)
+}
+
+spec fn onward(so_far: Moved, air: Air) -> Moved {
+  if so_far.ending is none and moved(so_far.seed, air) returns _ {
+    moved(so_far.seed, air)
+  } else {
+    so_far
+  }
+}
+
+// Once a journey has ended, waiting longer changes nothing.
+pub proof fn ends_once(design: Design, number: Int, early: Air, late: Air) {
+  decreases late.tick
+  claim if early.recording == late.recording
+      and early.tick <= late.tick
+      and journey(design, number, early).ending is not none {
+    identical(journey(design, number, late), journey(design, number, early))
+  }
+
+  if late.tick > early.tick and late.tick > 0 {
+    ends_once(design, number, early, Air { ..late, tick: late.tick - 1 })
+  }
 }
 
 // The last seed's comes first.

@@ -64,6 +64,9 @@ pub type Game {
   // Nothing that a child does touches a seed that's been shaken, or the gusts that it's in.
   claim every pub method except [step] { @contest.has_flights_of(old @contest) }
 
+  // Nothing changes or loses a result, or drops a trial before it has one.
+  claim every pub method { @contest.has_trials_of(old @contest) }
+
   // Paint only ever makes way for seeds that really fly.
   claim @contest.seeds_per_shake > 0
   claim every pub method {
@@ -235,7 +238,7 @@ fn Game.begin_round(edit self, recording: Recording) {
     and @has_settings_of(old self)
     and @has_released(0, old self)
   claim @contest.air.recording == recording and @contest.shakes.is_empty()
-  claim @contest.has_flights_of(old @contest)
+  claim @contest.has_flights_of(old @contest) and @contest.has_trials_of(old @contest)
   claim if not old @has_new_designs() { @carpet == old @carpet }
 
   // A child can always compare the new designs with the ones that they replace.
