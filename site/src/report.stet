@@ -40,6 +40,9 @@ pub fn Report.new(game: Game) -> Report {
     result.can_follow[slot] == (quarry.pick(game, slot) is not none)
   }
 
+  claim result.rows == rows_of(game)
+  claim every slot: Slot { result.verdicts[slot] == Verdict(game, slot) }
+
   // A row belongs to the design that flew, even while another is being shaped in its place.
   claim result.round.size == 4
   claim every row, copies in game.contest.flocks {

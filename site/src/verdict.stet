@@ -7,6 +7,18 @@ import ./rules/trial { Trial }
 pub data Verdict { trial: Trial, gain: Int? }
 
 pub fn Verdict.new(game: Game, slot: Slot) -> Verdict {
+  spec shape = game.bench.entry(slot).design
+  spec chosen = game.contest.air.recording
+  spec scores = game.contest.notebook.scores
+  claim result.trial == game.contest.trial_of(shape, chosen)
+  claim if game.contest.notebook.seed_before(slot, shape) is some(before)
+      and scores.get((shape, chosen)) is some(now)
+      and scores.get((before, chosen)) is some(then) {
+    result.gain == now.points - then.points
+  } else {
+    result.gain is none
+  }
+
   (design, recording) = (game.bench.entry(slot).design, game.contest.air.recording)
   trial = game.contest.trial_of(design, recording)
   Verdict { trial, gain: gain_of(game, slot, trial) }

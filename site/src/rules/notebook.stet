@@ -36,6 +36,18 @@ pub fn Notebook.note_release(edit self, slot: Int, design: Design) {
   claim @designs == old @designs + (if old @designs.has(design) { [] } else { [design] })
   claim identical(@scores, old @scores)
 
+  // It's now the seed before any other design on this tab, and nothing else changes.
+  claim every tab: Int {
+    every other: Design {
+      @seed_before(tab, other)
+        == (if tab == slot and other != design {
+          some(design)
+        } else {
+          old @seed_before(tab, other)
+        })
+    }
+  }
+
   if not @designs.has(design) { @designs.push(design) }
   @releases.retain(release => release != (slot, design))
   @releases.push((slot, design))
