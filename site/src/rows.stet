@@ -46,15 +46,10 @@ pub fn Row.points_in(self, column: Int) -> Int? {
 
 // The sort is stable, so ties stay in the order of their first release.
 pub fn rows_of(game: Game) -> List<Row> {
-  spec designs = game.contest.notebook.designs
-  claim is_permutation(result, designs.map(design => Row(game, design)))
+  spec at = Int(game.contest.air.recording)
+  claim is_permutation(result, game.contest.notebook.designs.map(design => Row(game, design)))
   claim every later, row in result {
-    every earlier in 0..later {
-      may_precede(
-        result[earlier].trials[Int(game.contest.air.recording)],
-        row.trials[Int(game.contest.air.recording)],
-      )
-    }
+    every earlier in 0..later { may_precede(result[earlier].trials[at], row.trials[at]) }
   }
 
   chosen = Int(game.contest.air.recording)

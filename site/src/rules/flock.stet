@@ -112,6 +112,8 @@ pub fn Flock.step(edit self) -> List<Ending> {
     invariant every at in 0..index { identical(@seeds[at], (old @seeds)[at]) }
     invariant identical(endings, endings_of((old @seeds)[index..], air))
     invariant every at in index..@seeds.size { flew_on_from(old @seeds, air, @seeds[at]) }
+
+    // The trial's seeds stay on their own journeys, and each ending is written down just once.
     invariant @trial.size == old @trial.size
     invariant every seed in @seeds {
       seed.number >= 0 and if seed.number < @trial.size { @trial[seed.number] is none }
@@ -164,6 +166,8 @@ pub spec fn journey(design: Design, number: Int, air: Air) -> Moved {
   onward(journey(design, number, before), before)
 }
 
+// One more tick of a journey. The prover can't suppose that a call returns in a recursion, so this
+// asks.
 spec fn onward(so_far: Moved, air: Air) -> Moved {
   if so_far.ending is none and moved(so_far.seed, air) returns _ {
     moved(so_far.seed, air)

@@ -51,12 +51,13 @@ pub spec fn Score.is_fair(self, design: Design, recording: Recording, count: Int
   }
 }
 
-pub spec fn have_ended(endings: [Ending?], design: Design, air: Air) -> Bool {
+spec fn have_ended(endings: [Ending?], design: Design, air: Air) -> Bool {
   every number, ending in endings {
     ending is not none and identical(ending, journey(design, number, air).ending)
   }
 }
 
+// Each copy ends in just one way, so it makes no difference when the score was taken.
 pub proof fn only_one_is_fair(
   one: Score,
   other: Score,
