@@ -5,19 +5,20 @@ import ./entry { Entry }
 import ./flock { Flock, endings_of }
 import ./notebook { Notebook }
 import ./seed { Ending }
+import ./shake { Amount, Shake }
 import ./tally { Tally }
 import ./trial { Trial }
 import ./wind { Air, Recording }
 
 pub data Arrival { entry: Entry, recording: Recording, ending: Ending }
 
-// `shakes` has the tick of each shake in this round, and `age` counts its ticks, even those when
+// `shakes` has each shake of this round, and `age` counts the round's ticks, even those when
 // the tape was held. `stragglers` are flocks of earlier rounds that still have seeds aloft, and
 // `ledger` counts the seeds of every round.
 pub type Contest {
   pub readonly seeds_per_shake: Size,
   pub readonly air: Air = Air { recording: :morning, tick: 0 },
-  pub readonly shakes: List<Int> = [],
+  pub readonly shakes: List<Shake> = [],
   pub readonly age: Int = 0,
   pub readonly flocks: List<Flock> = [],
   pub readonly stragglers: List<Flock> = [],
@@ -26,11 +27,12 @@ pub type Contest {
 }
   // Each design has had the same number of seeds, released at the same moments of the recording.
   claim every flock in @flocks {
-    flock.shaken_at == @shakes and flock.tally.released == @shakes.size * @seeds_per_shake
+    flock.shakes == @shakes
+      and flock.tally.released == @shakes.sum(it => it.amount.count(@seeds_per_shake))
   }
 
   // A round's first shake always meets the recording from its start.
-  claim if @shakes.is_empty() { @air.tick == 0 } else { @shakes[0] == 0 }
+  claim if @shakes.is_empty() { @air.tick == 0 } else { @shakes[0].tick == 0 }
 
   // No design is ever flown through air of its own.
   claim every flock in @flocks { flock.air == @air }
@@ -38,10 +40,10 @@ pub type Contest {
   // Starting a new round loses no seed that's in the air.
   claim @ledger.aloft == @flocks.sum(count_aloft) + @stragglers.sum(count_aloft)
 
-  // A trial is one whole shake, and has its result as soon as it's over.
+  // A trial is one full shake that opens a round, and has its result as soon as it's over.
   claim @notebook.seeds_per_trial == @seeds_per_shake
   claim every flock in @flocks {
-    flock.trial.size == (if @shakes.is_empty() { 0 } else { @seeds_per_shake })
+    flock.trial.size == (if @shakes.first()?.amount == :full { @seeds_per_shake } else { 0 })
       and @notebook.has_noted(flock)
   }
 
@@ -74,10 +76,11 @@ pub fn Contest.begin_round(edit self, lineup: [Entry], recording: Recording) {
   @age = 0
 }
 
-pub fn Contest.shake(edit self) {
-  claim @ledger.released == old @ledger.released + @flocks.size * @seeds_per_shake
-  claim @shakes == old @shakes + [@air.tick]
-  claim @ledger.aloft == old @ledger.aloft + @flocks.size * @seeds_per_shake
+pub fn Contest.shake(edit self, amount: Amount = :full) {
+  spec added = old @flocks.size * amount.count(old @seeds_per_shake)
+  claim @ledger.released == old @ledger.released + added
+  claim @shakes == old @shakes + [Shake { tick: @air.tick, amount }]
+  claim @ledger.aloft == old @ledger.aloft + added
   claim @lineup() == old @lineup() and @air == old @air and @seeds_per_shake == old @seeds_per_shake
   claim identical(@stragglers, old @stragglers) and @has_flights_of(old self)
 
@@ -88,10 +91,11 @@ pub fn Contest.shake(edit self) {
         or any flock in @flocks { flock.entry.design == design })
   }
 
-  for edit flock in @flocks { flock.release(@seeds_per_shake) }
+  count = amount.count(@seeds_per_shake)
+  for edit flock in @flocks { flock.release(count, amount: amount) }
   for slot, flock in @flocks { @notebook.note_release(slot, flock.entry.design) }
-  @ledger.release(@flocks.size * @seeds_per_shake)
-  @shakes.push(@air.tick)
+  @ledger.release(@flocks.size * count)
+  @shakes.push(Shake { tick: @air.tick, amount })
 }
 
 // Moves every seed on by one tick, and returns an arrival for each one that's no longer aloft.
@@ -201,7 +205,7 @@ fn step_all(edit flocks: [Flock]) -> List<Arrival> {
   claim every index, flock in flocks {
     flock.entry == (old flocks)[index].entry
       and flock.air == Air { ..(old flocks)[index].air, tick: (old flocks)[index].next_tick() }
-      and flock.shaken_at == (old flocks)[index].shaken_at
+      and flock.shakes == (old flocks)[index].shakes
       and flock.trial.size == (old flocks)[index].trial.size
       and flock.tally.released == (old flocks)[index].tally.released
   }

@@ -3,13 +3,14 @@ import ./design { Design }
 import ./entry { Entry }
 import ./forest { Column, Edge }
 import ./seed { Ending, Seed }
+import ./shake { Amount, Shake }
 import ./tally { Tally }
 import ./wind { Air, Recording }
 
 // `air` is its own round's recording, which runs on for it after that round is over. `landings`
 // counts the seeds on each column of ground, and `crossings` those that blew out over each edge.
-// `shaken_at` has the tick of each shake. `trial` has how each seed of the first shake ended, by
-// its number, or none while it flies.
+// `trial` has how each seed of the first shake ended, by its number, or none while it flies. It's
+// empty if that shake was a handful.
 pub type Flock {
   pub readonly entry: Entry,
   pub readonly air: Air,
@@ -17,7 +18,7 @@ pub type Flock {
   pub readonly tally: Tally = Tally(),
   pub readonly landings: List<Int>,
   pub readonly crossings: List<Int> = [0, 0],
-  pub readonly shaken_at: List<Int> = [],
+  pub readonly shakes: List<Shake> = [],
   pub readonly trial: List<Ending?> = [],
 }
   // The seeds that the tally calls aloft are really there.
@@ -28,7 +29,7 @@ pub type Flock {
   claim @crossings.size == 2 and @crossings.sum() == @tally.blown_away
 
   // The tape waits at its start for the first shake.
-  claim @air.tick >= 0 and if @shaken_at.is_empty() { @air.tick == 0 and @tally.released == 0 }
+  claim @air.tick >= 0 and if @shakes.is_empty() { @air.tick == 0 and @tally.released == 0 }
 
   // No copy is in the air twice over.
   claim every later, seed in @seeds {
@@ -58,12 +59,13 @@ pub fn Flock.new(entry: Entry, recording: Recording) -> Flock {
 }
 
 // Seeds are numbered in the order of their release, so each shake has new ones.
-pub fn Flock.release(edit self, count: Size) {
-  claim @entry == old @entry and @air == old @air and @shaken_at == old @shaken_at + [@air.tick]
+pub fn Flock.release(edit self, count: Size, amount: Amount = :full) {
+  claim @entry == old @entry and @air == old @air
+  claim @shakes == old @shakes + [Shake { tick: @air.tick, amount }]
   claim @tally.released == old @tally.released + count
   claim @tally.points == old @tally.points and @landings == old @landings
   claim @crossings == old @crossings
-  claim if old @shaken_at.is_empty() {
+  claim if old @shakes.is_empty() and amount == :full {
     @trial.size == count and @trial_aloft() == count
   } else {
     identical(@trial, old @trial)
@@ -77,14 +79,14 @@ pub fn Flock.release(edit self, count: Size) {
   (design, first) = (@entry.design, @tally.released)
   @seeds.append(List.filled_by(count, k => Seed(design, first + k)))
   @tally.release(count)
-  if @shaken_at.is_empty() { @trial = List.filled(count, none) }
-  @shaken_at.push(@air.tick)
+  if @shakes.is_empty() and amount == :full { @trial = List.filled(count, none) }
+  @shakes.push(Shake { tick: @air.tick, amount })
 }
 
 // Moves every seed on by one tick, and returns an ending for each one that's no longer aloft.
 pub fn Flock.step(edit self) -> List<Ending> {
   claim @seeds.size + result.size == old @seeds.size
-  claim @entry == old @entry and @shaken_at == old @shaken_at and @trial.size == old @trial.size
+  claim @entry == old @entry and @shakes == old @shakes and @trial.size == old @trial.size
   claim @air == Air { ..old @air, tick: old @next_tick() }
   claim @tally.released == old @tally.released
   claim @tally.points
@@ -147,12 +149,12 @@ pub fn Flock.step(edit self) -> List<Ending> {
     endings.push(ending)
   }
 
-  if not @shaken_at.is_empty() { @air.tick += 1 }
+  if not @shakes.is_empty() { @air.tick += 1 }
   endings
 }
 
 pub spec fn Flock.next_tick(self) -> Int {
-  if @shaken_at.is_empty() { 0 } else { @air.tick + 1 }
+  if @shakes.is_empty() { 0 } else { @air.tick + 1 }
 }
 
 pub fn Flock.trial_aloft(self) -> Int { @trial.count(ending => ending is none) }

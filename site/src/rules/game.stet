@@ -7,6 +7,7 @@ import ./entry { Entry, Hue }
 import ./flight { Vector, ticks_per_second }
 import ./flock { Flock }
 import ./forest { Lane, Spot }
+import ./shake { Amount, Shake }
 import ./wind { Air, Recording }
 
 // This keeps a frame's work within bounds, however eagerly the tree is shaken.
@@ -53,7 +54,7 @@ pub type Game {
   // No color is ever lost from the spares, and none is spare while it's in the round.
   claim every hue: Hue { @spares.has(hue) == not has_hue(@contest.lineup(), hue) }
 
-  // The air holds three shakes of four designs at most.
+  // The air holds three full shakes of four designs at most.
   claim @contest.ledger.aloft <= 12 * @contest.seeds_per_shake
 
   // No seed hangs in a tree in a color that has gone to another design.
@@ -85,7 +86,8 @@ pub type Game {
 // The tree is already shaking when a visitor arrives.
 pub fn Game.new(seeds_per_shake: Size = 1000) -> Game {
   require seeds_per_shake > 0
-  claim result.contest.seeds_per_shake == seeds_per_shake and result.contest.shakes == [0]
+  claim result.contest.seeds_per_shake == seeds_per_shake
+  claim result.contest.shakes == [Shake { tick: 0, amount: :full }]
 
   bench = Bench()
   var contest = Contest(seeds_per_shake), carpet = Carpet()
@@ -182,26 +184,29 @@ fn Game.has_room_for(self, shakes: Int) -> Bool {
     <= (most_shakes_aloft - shakes) * bench.slot_count * @contest.seeds_per_shake
 }
 
-pub fn Game.shake(edit self) {
+// A handful waits for as much room as a full shake does.
+pub fn Game.shake(edit self, amount: Amount = :full) {
   // A shake never changes the recording, or what's on the bench.
   claim @contest.air.recording == old @contest.air.recording and @has_settings_of(old self)
   claim if not old @can_shake() { identical(self, old self) }
-  claim if old @can_shake() { @has_released(1, old self) and not @has_new_designs() }
+  claim if old @can_shake() {
+    @has_released(amount.count(@contest.seeds_per_shake), old self) and not @has_new_designs()
+  }
 
   // A changed design starts a round. Otherwise this one goes on, and the carpet isn't touched.
   claim if old @can_shake() and old @has_new_designs() {
-    @has_begun_round(@bench.lineup(), old self) and @contest.shakes == [0]
+    @has_begun_round(@bench.lineup(), old self) and @contest.shakes == [Shake { tick: 0, amount }]
   }
 
   claim if old @can_shake() and not old @has_new_designs() {
     @contest.air == old @contest.air
       and @carpet == old @carpet
-      and @contest.shakes == old @contest.shakes + [@contest.air.tick]
+      and @contest.shakes == old @contest.shakes + [Shake { tick: @contest.air.tick, amount }]
   }
 
   if not @can_shake() { return }
   if @has_new_designs() { @begin_round(@contest.air.recording) }
-  @contest.shake()
+  @contest.shake(amount: amount)
 }
 
 pub fn Game.play(edit self, recording: Recording) {
@@ -213,8 +218,8 @@ pub fn Game.play(edit self, recording: Recording) {
     identical(self, old self)
   } else if old @can_shake() {
     @has_begun_round(@bench.lineup(), old self)
-      and @has_released(1, old self)
-      and @contest.shakes.size == 1
+      and @has_released(@contest.seeds_per_shake, old self)
+      and @contest.shakes == [Shake { tick: 0, amount: :full }]
   } else {
     @has_begun_round(old @contest.lineup(), old self)
       and @has_released(0, old self)
@@ -272,12 +277,13 @@ pub fn Game.step(edit self) {
   spec now = if old @contest.shakes.is_empty() { 0 } else { old @contest.air.tick + 1 }
   claim @contest.air == Air { ..old @contest.air, tick: now }
 
-  // The tree shakes itself just when it's had 19 seconds' rest and no more than one shake is aloft.
+  // The tree shakes itself just when it's had 19 seconds' rest and at most one full shake is aloft.
   spec left_aloft = old @contest.ledger.aloft - old @contest.next_arrivals().size
   spec shakes_itself = old @keeps_shaking
     and left_aloft <= 4 * old @contest.seeds_per_shake
-    and if old @contest.shakes.last() is some(latest) { now - latest >= 19 * 60 }
-  claim @contest.shakes == old @contest.shakes + (if shakes_itself { [now] } else { [] })
+    and if old @contest.shakes.last() is some(latest) { now - latest.tick >= 19 * 60 }
+  claim @contest.shakes
+    == old @contest.shakes + (if shakes_itself { [Shake { tick: now, amount: :full }] } else { [] })
 
   // Waiting never takes a child's shake away.
   claim if old @can_shake() { @can_shake() }
@@ -330,7 +336,9 @@ pub proof fn no_color_misleads(game: Game, one: Flock, other: Flock) {
 pub fn Game.snags_in(self, recording: Recording) -> [Snag] { @snags[Int(recording)] }
 
 // This is none until the round's first shake.
-pub fn Game.ticks_since_shake(self) -> Int? { @contest.air.tick - (try @contest.shakes.last()) }
+pub fn Game.ticks_since_shake(self) -> Int? {
+  @contest.air.tick - (try @contest.shakes.last()).tick
+}
 
 // These designs face the start of the recording with no points, on the `earlier` carpet.
 spec fn Game.has_begun_round(self, lineup: [Entry], earlier: Game) -> Bool {
@@ -343,9 +351,9 @@ spec fn Game.has_begun_round(self, lineup: [Entry], earlier: Game) -> Bool {
     and every flock in @contest.flocks { flock.tally.points == 0 }
 }
 
-// That many shakes of all four designs have joined the seeds that were aloft `earlier`.
-spec fn Game.has_released(self, shakes: Int, earlier: Game) -> Bool {
-  count = shakes * 4 * @contest.seeds_per_shake
+// That many seeds of each of the four designs have joined the seeds that were aloft `earlier`.
+spec fn Game.has_released(self, of_each: Int, earlier: Game) -> Bool {
+  count = 4 * of_each
   @contest.ledger.released == earlier.contest.ledger.released + count
     and @contest.ledger.aloft == earlier.contest.ledger.aloft + count
 }

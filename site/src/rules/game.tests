@@ -13,6 +13,8 @@ fn paint_of(game: Game, hue: Hue) -> Int {
   Recording.all.sum(recording => paint_in(game, recording, hue))
 }
 
+fn shaken_at(game: Game) -> List<Int> { game.contest.shakes.map(shake => shake.tick) }
+
 test "the carpet has each landing where it fell, in its design's color" {
   var game = Game(20)
   run_for(edit game, 40)
@@ -63,7 +65,7 @@ test "a design that's nudged and put back is the same design, and its round goes
   expect game.bench.entry(3).hue == :violet and not game.has_new_designs()
 
   game.shake()
-  expect game.contest.shakes == [0, 15 * 60] and game.contest.flocks[3].tally.points > 0
+  expect shaken_at(game) == [0, 15 * 60] and game.contest.flocks[3].tally.points > 0
 }
 
 test "going back to an earlier design adds to the carpet that it had" {
@@ -114,7 +116,7 @@ test "another recording starts the scores again, and keeps the carpet" {
 
   game.play(:evening)
   expect game.carpet == painted
-  expect game.contest.air == Air { recording: :evening, tick: 0 } and game.contest.shakes == [0]
+  expect game.contest.air == Air { recording: :evening, tick: 0 } and shaken_at(game) == [0]
   expect game.contest.flocks.map(flock => flock.tally.points) == [0, 0, 0, 0]
 }
 
@@ -150,7 +152,7 @@ test "a round holds its tape at the start until its first shake, whoever shakes"
 
   if not game.keeps_shaking { game.shake() }
   run_for(edit game, 1)
-  expect game.contest.shakes == [0] and game.contest.air == Air { recording: :evening, tick: 60 }
+  expect shaken_at(game) == [0] and game.contest.air == Air { recording: :evening, tick: 60 }
 }
 
 test "designs that find no room in the air rake no paint, whatever recording is chosen" {
@@ -173,7 +175,7 @@ test "the tree shakes itself every 19 seconds, and leaves a half-made design on 
   var game = Game(5)
   game.reshape(0, Design(5, 0))
   run_for(edit game, 40)
-  expect game.contest.shakes == [0, 19 * 60, 38 * 60] and game.has_new_designs()
+  expect shaken_at(game) == [0, 19 * 60, 38 * 60] and game.has_new_designs()
 }
 
 test "the air holds three shakes at most" {
@@ -262,9 +264,9 @@ test "a child who flies no more than eight designs sees each in one color, and l
 }
 
 // Flies one copy with no game around it, from the tick of its shake until `now`.
-fn ending_alone(design: Design, number: Int, shaken_at: Int, now: Air) -> Ending? {
+fn ending_alone(design: Design, number: Int, from: Int, now: Air) -> Ending? {
   var seed = Seed(design, number)
-  for tick in shaken_at..now.tick {
+  for tick in from..now.tick {
     if seed.step(Air { ..now, tick }) is some(ending) { return ending }
   }
 
@@ -291,7 +293,7 @@ test "whatever a child does, each design fares as its copies would have done alo
   for flock in round.flocks {
     (design, tally) = (flock.entry.design, flock.tally)
     endings = List.filled_by(round.shakes.size * 2, number => {
-      ending_alone(design, number, round.shakes[number / 2], round.air)
+      ending_alone(design, number, round.shakes[number / 2].tick, round.air)
     })
 
     multipliers = endings.filter_map(it => if it is some(:landed(spot)) {
