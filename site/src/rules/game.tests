@@ -210,11 +210,12 @@ test "once a recording's trees are full, each seed that's caught takes the place
 }
 
 type Pause = Int where 0 <= it <= 12
-type Move = shake | reshape(Slot, Share, Notch) | play(Recording) | wait(Pause)
+type Move = shake | handful | reshape(Slot, Share, Notch) | play(Recording) | wait(Pause)
 
 fn make(move: Move, edit game: Game) {
   match move {
     :shake => game.shake()
+    :handful => game.shake(amount: :handful)
     :reshape(slot, wing, balance) => game.reshape(slot, Design(wing, balance))
     :play(recording) => game.play(recording)
     :wait(seconds) => run_for(edit game, seconds)
@@ -289,11 +290,13 @@ test "whatever a child does, each design fares as its copies would have done alo
   for move in moves { make(move, edit game) }
   run_for(edit game, 20)
 
+  // Here a handful is one of each.
   round = game.contest
+  starts = round.shakes.flat_map(it => List.filled(if it.amount == :full { 2 } else { 1 }, it.tick))
   for flock in round.flocks {
     (design, tally) = (flock.entry.design, flock.tally)
-    endings = List.filled_by(round.shakes.size * 2, number => {
-      ending_alone(design, number, round.shakes[number / 2].tick, round.air)
+    endings = List.filled_by(starts.size, number => {
+      ending_alone(design, number, starts[number], round.air)
     })
 
     multipliers = endings.filter_map(it => if it is some(:landed(spot)) {

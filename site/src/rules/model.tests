@@ -6,11 +6,12 @@ import ./design { Design, Share }
 import ./entry { Entry, Hue }
 import ./forest { Spot }
 import ./game { Game, Snag }
-import ./seed { Seed }
+import ./seed { Ending, Seed }
 import ./trial { Score, Trial }
 import ./wind { Air, Recording }
 
-data Flyer { entry: Entry, seed: Seed, air: Air, is_on_trial: Bool }
+// The seeds of one trial have the same `trial`.
+data Flyer { entry: Entry, seed: Seed, air: Air, trial: Int? }
 
 type Model {
   flyers: List<Flyer> = [],
@@ -18,14 +19,22 @@ type Model {
   landings: List<(Recording, Hue, Spot)> = [],
   snags: List<(Recording, Snag)> = [],
   released: Int = 0,
+  next_number: Int = 0,
+  trials_begun: Int = 0,
   designs: Set<Design> = Set(),
   finished: Set<(Design, Recording)> = Set(),
 }
 
+// In these games a full shake is two of each, and a handful is one.
+const full_shake = 2
+
 // If the game has just shaken the tree, this releases the same seeds.
-fn Model.copy_shake(edit self, game: Game) {
+fn Model.copy_shake(edit self, game: Game, is_handful: Bool = false) {
   round = game.contest
   if @released == round.ledger.released { return }
+  opens_round = round.shakes.size == 1
+  first = if opens_round { 0 } else { @next_number }
+  @next_number = first + (if is_handful { 1 } else { full_shake })
   for entry in round.lineup() {
     if @owners.get(entry.hue) != entry.design {
       @owners[entry.hue] = entry.design
@@ -33,11 +42,14 @@ fn Model.copy_shake(edit self, game: Game) {
       @snags.retain(((_, snag)) => snag.entry.hue != entry.hue)
     }
 
-    number = round.shakes.size - 1
-    seed = Seed(entry.design, number)
-    @flyers.push(Flyer { entry, seed, air: round.air, is_on_trial: number == 0 })
+    for number in first..@next_number {
+      trial = if opens_round and not is_handful { some(@trials_begun) } else { none }
+      @flyers.push(Flyer { entry, seed: Seed(entry.design, number), air: round.air, trial })
+      @released += 1
+    }
+
+    @trials_begun += 1
     _ = @designs.add(entry.design)
-    @released += 1
   }
 }
 
@@ -46,7 +58,11 @@ fn Model.step(edit self) {
     (entry, air) = (@flyers[index].entry, @flyers[index].air)
     @flyers[index].air.tick += 1
     ending = @flyers[index].seed.step(air) else continue
-    if @flyers.remove(index).is_on_trial { _ = @finished.add((entry.design, air.recording)) }
+    trial = @flyers.remove(index).trial
+    if trial is not none and @flyers.all(it => it.trial != trial) {
+      _ = @finished.add((entry.design, air.recording))
+    }
+
     if @owners.get(entry.hue) != entry.design { continue }
     match ending {
       :landed(spot) => @landings.push((air.recording, entry.hue, spot))
@@ -56,31 +72,43 @@ fn Model.step(edit self) {
   }
 }
 
+fn ending_alone(design: Design, number: Int, recording: Recording) -> Ending? {
+  var seed = Seed(design, number), air = Air { recording, tick: 0 }
+  loop {
+    if seed.step(air) is some(ending) { return ending }
+    air.tick += 1
+  }
+}
+
 // A result is worked out afresh from the design and the recording, and from nothing else.
 fn Model.trial_of(self, design: Design, recording: Recording) -> Trial {
   if @finished.has((design, recording)) {
-    var seed = Seed(design, 0), air = Air { recording, tick: 0 }
-    loop {
-      if seed.step(air) is some(ending) { return :scored(Score([some(ending)], design.kernel)) }
-      air.tick += 1
-    }
+    endings = List.filled_by(full_shake, number => ending_alone(design, number, recording))
+    return :scored(Score(endings, design.kernel))
   }
 
-  is_flying = @flyers.any(
-    it => it.is_on_trial and it.entry.design == design and it.air.recording == recording
-  )
-  if is_flying { :flying(1) } else { :untried }
+  earliest = @flyers.first_where(
+    it => it.trial is not none and it.entry.design == design and it.air.recording == recording
+  ) else return :untried
+  :flying(@flyers.count(it => it.trial == earliest.trial))
 }
 
 type Pause = Int where 0 <= it <= 900
 
-// A child stretches some wings, chooses a recording or else shakes the tree, and watches a while.
-data Turn { wings: List<(Slot, Share)>, recording: Recording?, ticks: Pause }
+type Press = shake | handful | play(Recording)
+
+// A child stretches some wings, presses something, and watches a while.
+data Turn { wings: List<(Slot, Share)>, press: Press, ticks: Pause }
 
 fn take_turn(turn: Turn, edit game: Game, edit model: Model) {
   for (slot, wing) in turn.wings { game.reshape(slot, Design(wing, slot * 4 - 5)) }
-  if turn.recording is some(recording) { game.play(recording) } else { game.shake() }
-  model.copy_shake(game)
+  match turn.press {
+    :shake => game.shake()
+    :handful => game.shake(amount: :handful)
+    :play(recording) => game.play(recording)
+  }
+
+  model.copy_shake(game, is_handful: turn.press == :handful)
   for _ in 0..turn.ticks {
     game.step()
     model.step()
@@ -92,7 +120,7 @@ test "whatever a child does, each recording keeps just what its own seeds would 
   turns: List<Turn>,
 ) {
   set_time_limit(10m)
-  var game = Game(1), model = Model {}
+  var game = Game(full_shake), model = Model {}
   model.copy_shake(game)
   for turn in turns {
     take_turn(turn, edit game, edit model)
@@ -117,7 +145,7 @@ test "whatever a child does, the notebook has each design's trials as they'd hav
   turns: List<Turn>,
 ) {
   set_time_limit(10m)
-  var game = Game(1), model = Model {}
+  var game = Game(full_shake), model = Model {}
   model.copy_shake(game)
   for turn in turns { take_turn(turn, edit game, edit model) }
 
