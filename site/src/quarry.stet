@@ -25,12 +25,13 @@ pub fn pick(game: Game, slot: Slot) -> Quarry? {
 
   // There's one to follow whenever that design has a seed with a ribbon in this round.
   claim (result is not none) == any flock in game.contest.flocks {
-    flock.entry == game.bench.entry(slot) and any seed in flock.seeds { trails.is_tracer(seed) }
+    flock.entry == game.bench.entry(slot)
+      and any seed in flock.seeds { trails.is_tracer(flock, seed) }
   }
 
   copies = game.contest.flocks[slot]
   if copies.entry != game.bench.entry(slot) { return none }
-  tracers = copies.seeds.filter(seed => trails.is_tracer(seed))
+  tracers = copies.seeds.filter(seed => trails.is_tracer(copies, seed))
   best = try tracers.max_by(seed => seed.motion.at.y + F64(seed.lane))
   Quarry { entry: copies.entry, seed: best, tick: game.contest.air.tick }
 }

@@ -2,6 +2,7 @@
 import shading { Vec2, white }
 import ../rules/contest { Contest }
 import ../rules/entry { Entry, Hue }
+import ../rules/flock { Flock }
 import ../rules/game { Game }
 import ../rules/seed { Seed }
 import ../rules/wind { Recording }
@@ -13,8 +14,9 @@ const seeds_per_tracer = 125
 const ticks_per_stroke = 3
 const strokes_per_ribbon: F32 = 70
 
-pub fn is_tracer(flying: Seed) -> Bool {
-  flying.number % seeds_per_tracer == 0 and flying.clinging == 0
+pub fn is_tracer(flock: Flock, flying: Seed) -> Bool {
+  flying.clinging == 0
+    and (flying.number % seeds_per_tracer == 0 or flock.is_in_latest_handful(flying.number))
 }
 
 pub fn place_of(flying: Seed) -> Vec2 { project(flying.motion.at.to_f32(), F32(flying.lane)) }
@@ -40,7 +42,7 @@ pub fn Trails.follow(edit self, latest: Contest) {
   for flock in latest.flocks {
     hue = flock.entry.hue
     for flying in flock.seeds {
-      if not is_tracer(flying) { continue }
+      if not is_tracer(flock, flying) { continue }
       to = place_of(flying)
       @tips[(hue, flying.number)] = to
       if earlier.get((hue, flying.number)) is some(from) {

@@ -1,4 +1,6 @@
+import ../quarry
 import ../rules/design { Design }
+import ../rules/playing { fresh_game }
 
 fn run_for(edit game: Game, edit trails: Trails, seconds: Int) {
   for _ in 0..seconds * 60 {
@@ -51,4 +53,49 @@ test "a ribbon is gray while its recording isn't the chosen one, or its color is
   game.reshape(0, Design(5, 6))
   game.shake()
   expect count_gray(trails, game) == all / 4
+}
+
+// The numbers of the seeds of this color whose ribbons are growing.
+fn numbers_traced(trails: Trails, hue: Hue) -> List<Int> {
+  trails.tips.keys().filter(it => it.0 == hue).map(it => it.1).sorted()
+}
+
+test "three seconds after a second handful, all 40 of its seeds have ribbons and can be followed" {
+  set_time_limit(10m)
+  var game = fresh_game(), trails = Trails()
+  for _ in 0..2 {
+    playing.run_for(edit game, 60)
+    game.shake(amount: :handful)
+  }
+
+  expect quarry.pick(game, 0) is none
+  trails.follow(game.contest)
+  run_for(edit game, edit trails, 3)
+  expect game.contest.ledger.aloft == 40
+  for slot, flock in game.contest.flocks {
+    expect numbers_traced(trails, flock.entry.hue) == List.filled_by(10, k => 1010 + k)
+    expect flock.seeds.all(seed => trails.links.any(link => link.to == place_of(seed)))
+    expect quarry.pick(game, slot)?.entry == flock.entry
+  }
+}
+
+test "only the round's latest handful has extra ribbons, and a full shake doesn't end them" {
+  set_time_limit(10m)
+  var game = fresh_game(), trails = Trails()
+  for _ in 0..2 { game.shake(amount: :handful) }
+  game.shake()
+  run_for(edit game, edit trails, 3)
+
+  // The handfuls are 1,000 to 1,009 and 1,010 to 1,019. A seed may be caught in the crown by now.
+  poppies = game.contest.flocks[0].seeds.map(seed => seed.number).sorted()
+  expect poppies.has(1001) and poppies.has(1010) and poppies.has(1019) and poppies.has(1020)
+  expect numbers_traced(trails, :poppy) == poppies.filter(it => it % 125 == 0 or 1010 <= it <= 1019)
+
+  // The next round uses those numbers again.
+  playing.wait_for_all(edit game)
+  game.play(:noon)
+  game.shake()
+  run_for(edit game, edit trails, 3)
+  expect numbers_traced(trails, :poppy).has(1000)
+  expect numbers_traced(trails, :poppy).all(number => number % 125 == 0)
 }

@@ -10,7 +10,8 @@ import ./wind { Air, Recording }
 // `air` is its own round's recording, which runs on for it after that round is over. `landings`
 // counts the seeds on each column of ground, and `crossings` those that blew out over each edge.
 // `trial` has how each seed of the first shake ended, by its number, or none while it flies. It's
-// empty if that shake was a handful.
+// empty if that shake was a handful. The latest handful's numbers go from `handful_from` up to
+// `handful_to`.
 pub type Flock {
   pub readonly entry: Entry,
   pub readonly air: Air,
@@ -20,6 +21,8 @@ pub type Flock {
   pub readonly crossings: List<Int> = [0, 0],
   pub readonly shakes: List<Shake> = [],
   pub readonly trial: List<Ending?> = [],
+  handful_from: Int = 0,
+  handful_to: Int = 0,
 }
   // The seeds that the tally calls aloft are really there.
   claim @tally.aloft == @seeds.size
@@ -80,7 +83,12 @@ pub fn Flock.release(edit self, count: Size, amount: Amount = :full) {
   @seeds.append(List.filled_by(count, k => Seed(design, first + k)))
   @tally.release(count)
   if @shakes.is_empty() and amount == :full { @trial = List.filled(count, none) }
+  if amount == :handful { (@handful_from, @handful_to) = (first, first + count) }
   @shakes.push(Shake { tick: @air.tick, amount })
+}
+
+pub fn Flock.is_in_latest_handful(self, number: Int) -> Bool {
+  @handful_from <= number < @handful_to
 }
 
 // Moves every seed on by one tick, and returns an ending for each one that's no longer aloft.
