@@ -10,6 +10,7 @@ import ./rules/bench { Slot }
 import ./rules/design { Design, Notch, Share }
 import ./rules/flight { tick_seconds }
 import ./rules/game { Game }
+import ./rules/shake { Amount }
 import ./rules/wind { Recording }
 
 var game = Game()
@@ -86,8 +87,8 @@ pub fn reshape(shape: Design) {
   publish()
 }
 
-pub fn shake() {
-  @game.shake()
+pub fn shake(amount: Amount = :full) {
+  @game.shake(amount: amount)
   publish()
 }
 

@@ -21,12 +21,27 @@ test "the forest, the bench, the shaker and the whole scoreboard fit on a screen
   set_time_limit(5m)
   (tab, width) = (open_tab("/"), each(1024, 1366))
   tab.resize(width, 768)
-  for part in ["canvas", ".workbench", ".shaker > *", "tbody tr", ".ledger"] {
+  for part in ["canvas", ".workbench", ".shaker > *, .shaker button", "tbody tr", ".ledger"] {
     expect shows_all(tab, part, width, 768)
   }
 
   expect tab.bounding_box(css("canvas")).height > 450.0
   expect not tab.overflows_horizontally(css("html, .dock, .scoreboard > *, tbody tr > *"))
+}
+
+test "the two buttons that shake are side by side within the shaker, from a phone to a wide screen" {
+  set_time_limit(5m)
+  tab = open_tab("/")
+  for (width, height) in [
+    (390, 844), (680, 768), (940, 768), (1024, 768), (1130, 768), (1366, 768),
+  ] {
+    tab.resize(width, height)
+    (tree, handful) = (tab.bounding_box("Shake the tree"), tab.bounding_box("Just a handful"))
+    expect [tree, handful].all(it => is_within(it, tab.bounding_box(css(".shaker"))))
+    expect tree.x >= 0.0 and tree.x + tree.width < handful.x and tree.y == handful.y
+    expect handful.x + handful.width <= F64(width)
+    expect not tab.overflows_horizontally(css("html, .dock, .shaker, .shaker button"))
+  }
 }
 
 // The rows that are wholly in the notebook's box, below its headings.

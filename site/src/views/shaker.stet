@@ -1,4 +1,4 @@
-// The button that shakes the tree, and the recording that the seeds will fly in.
+// The buttons that shake the tree, and the recording that the seeds will fly in.
 import icons { Icon }
 import ../exhibit
 import ../rules/entry { Hue }
@@ -9,9 +9,14 @@ pub view Shaker() {
   live can_shake = exhibit.summary.can_shake
 
   <section class="shaker" aria-label="Release the seeds">
-    <button class="primary" disabled={not @can_shake} on.click={exhibit.shake()}>
-      <Icon name={icons.tree_deciduous}/>"Shake the tree"
-    </button>
+    <div class="buttons">
+      <button class="primary" disabled={not @can_shake} on.click={exhibit.shake()}>
+        <Icon name={icons.tree_deciduous}/>"Shake the tree"
+      </button>
+      <button disabled={not @can_shake} on.click={exhibit.shake(amount: :handful)}>
+        "Just a handful"
+      </button>
+    </div>
     <small role="status">
       {hint(@can_shake, exhibit.summary.has_new_designs, exhibit.summary.hues_to_rake)}
     </small>

@@ -1,4 +1,5 @@
-import test_tabs { BrowserTab, css, open_tab, role }
+import test_tabs { BrowserTab, css, open_tab, role, wait }
+import ../looking { open_resting_forest, wait_for_seeds }
 
 with test_tabs
 
@@ -10,6 +11,54 @@ test "the hint says when there's a new seed to try, and when the air is full" {
   expect tab.is_visible("All four ride the same gusts.")
   tab.click("Shake the tree")
   expect tab.is_visible("The air is full. Let some land.") and tab.is_disabled("Shake the tree")
+}
+
+test "a handful can be dropped just when the tree can be shaken" {
+  tab = open_tab("/")
+  tab.click("Shake the tree")
+  expect tab.is_enabled("Shake the tree") and tab.is_enabled("Just a handful")
+  tab.click("Just a handful")
+  expect tab.is_visible("This round: 2,010 of each")
+    and tab.has_text(css(".ledger"), "8,040 flying")
+  expect tab.is_disabled("Shake the tree") and tab.is_disabled("Just a handful")
+  expect tab.is_visible("The air is full. Let some land.")
+}
+
+test "a handful shows on the scoreboard, can be followed from every tab, and is all counted" {
+  set_time_limit(20m)
+  tab = open_resting_forest()
+  wait_for_seeds(tab)
+  tab.click("Just a handful")
+  expect tab.is_visible("This round: 1,010 of each")
+  expect tab.texts(css("tbody tr > :nth-child(7)")) == ["10", "10", "10", "10"]
+  wait_for_seeds(tab)
+
+  // No number of this one's would have had a ribbon in a full shake.
+  tab.click("Just a handful")
+  wait(3s)
+  for hue in ["Poppy", "Gold", "Teal", "Violet"] {
+    tab.click(role(:tab, hue))
+    expect tab.is_enabled("Follow a seed")
+  }
+
+  tab.click("Follow a seed")
+  expect tab.count(css(".ring")) == 1
+  wait_for_seeds(tab)
+  expect tab.has_text(css(".ledger"), "All 4,080 seeds")
+  tab.click("Shake the tree")
+  expect tab.is_visible("This round: 2,020 of each")
+}
+
+test "a handful takes the new seed on the bench, and doesn't count as its trial" {
+  tab = open_tab("/")
+  tab.type("Wing", "8")
+  tab.click("Just a handful")
+  expect tab.is_visible("This round: 10 of each")
+    and tab.is_visible("All four ride the same gusts.")
+  expect tab.texts(css("tbody tr > :first-child")) == ["Pink", "Gold", "Teal", "Violet"]
+  expect tab.texts(css(".verdict")) == ["Not tried in these gusts yet."]
+  tab.click("Notebook")
+  expect tab.texts(css("tbody tr"))[4] == "Wing 8 in the middle Pink – – – – – – Bring back"
 }
 
 fn stretch(tab: BrowserTab, hue: Str, wing: Int) {
