@@ -15,6 +15,12 @@ const ticks_per_stroke = 3
 const strokes_per_ribbon: F32 = 70
 
 pub fn is_tracer(flock: Flock, flying: Seed) -> Bool {
+  claim if flock.is_in_latest_handful(flying.number) {
+    result == (flying.clinging == 0)
+  } else {
+    result == (flying.clinging == 0 and flying.number % 125 == 0)
+  }
+
   flying.clinging == 0
     and (flying.number % seeds_per_tracer == 0 or flock.is_in_latest_handful(flying.number))
 }

@@ -84,6 +84,15 @@ pub fn Contest.shake(edit self, amount: Amount = :full) {
   claim @lineup() == old @lineup() and @air == old @air and @seeds_per_shake == old @seeds_per_shake
   claim identical(@stragglers, old @stragglers) and @has_flights_of(old self)
 
+  // No seed of a handful is left out of it, in any design.
+  claim if amount == :handful {
+    every at, flock in @flocks {
+      every number in (old @flocks)[at].tally.released..flock.tally.released {
+        flock.is_in_latest_handful(number)
+      }
+    }
+  }
+
   // The designs that are released get a row, and no others do.
   claim every design: Design {
     @notebook.designs.has(design)

@@ -58,6 +58,8 @@ pub type Flock {
   }
 
 pub fn Flock.new(entry: Entry, recording: Recording) -> Flock {
+  claim every number: Int { not result.is_in_latest_handful(number) }
+
   Flock { entry, air: Air { recording, tick: 0 }, landings: List.filled(forest.column_count, 0) }
 }
 
@@ -79,6 +81,16 @@ pub fn Flock.release(edit self, count: Size, amount: Amount = :full) {
     identical(@seeds[old @seeds.size + k], Seed(@entry.design, old @tally.released + k))
   }
 
+  // A handful takes the place of the one before it, and a full shake doesn't.
+  claim every number: Int {
+    @is_in_latest_handful(number)
+      == (if amount == :handful {
+        old @tally.released <= number < @tally.released
+      } else {
+        old @is_in_latest_handful(number)
+      })
+  }
+
   (design, first) = (@entry.design, @tally.released)
   @seeds.append(List.filled_by(count, k => Seed(design, first + k)))
   @tally.release(count)
@@ -97,6 +109,7 @@ pub fn Flock.step(edit self) -> List<Ending> {
   claim @entry == old @entry and @shakes == old @shakes and @trial.size == old @trial.size
   claim @air == Air { ..old @air, tick: old @next_tick() }
   claim @tally.released == old @tally.released
+  claim @handful_from == old @handful_from and @handful_to == old @handful_to
   claim @tally.points
     == old @tally.points + result.sum(it => tally.points_for(it, @entry.design.kernel))
   claim @tally.has_counted(result, old @tally)
