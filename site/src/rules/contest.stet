@@ -67,6 +67,10 @@ pub fn Contest.begin_round(edit self, lineup: [Entry], recording: Recording) {
   claim @air == Air { recording, tick: 0 } and @lineup() == lineup
   claim @ledger == old @ledger
   claim every flock in @flocks { flock.tally == Tally() }
+  claim every flock in @flocks {
+    every number: Int { not flock.is_in_latest_handful(number) }
+  }
+
   claim @shakes.is_empty() and @seeds_per_shake == old @seeds_per_shake
   claim identical(@stragglers, old @stragglers + old @flocks)
 
