@@ -5,9 +5,9 @@
 I read the rules, the views and the claims. In Chromium I tried handfuls and full shakes in and across
 rounds, a full air, following, Bring back, a reload, double clicks, a drag that ends off the seed,
 150 random steps, a notebook of all 357 designs, and widths from 320 to 1366, most with a touch
-screen. Outside the page I flew 120 later copies of every design in each recording. None blew up or
-left the top of the picture, and the longest flight took 101 seconds. I found no wrong score or
-count, no lost result and no panic. I had no real GPU or phone.
+screen. Outside the page I flew 120 later copies of every design in each recording. None blew up,
+and the longest flight took 101 seconds. I found no wrong score or count, no lost result and no
+panic. I had no real GPU or phone.
 
 A design is (wing, weight). "Wait" means until nothing is flying, with Keep shaking off.
 
