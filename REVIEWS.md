@@ -57,3 +57,52 @@ README.md or a claim allows each of these. I tried them all.
 5. **A new round ends the ribbons of seeds that are still flying.** Drop a handful, and eight seconds
    later reshape a design and drop another. The first handful flies on with no ribbons, so it's hard
    to count where it comes down.
+
+## 2027-01-08, a second look (debdc57)
+
+I looked where the review above didn't. In Chromium I left the page alone for 61 minutes of its own
+clock, and then played on. I tried tablets, short windows and phones on their sides, sorting by each
+column, pinches and canceled touches on the tree, drags that end off the forest, and some keys. I
+followed darts and gliders to the ground, lost the GPU while following, hid the tab, and ran at 12
+and 144 frames a second. Outside the page I read each design's habit in still air. I found no wrong
+score or count, no lost result and no panic, and the JavaScript heap stayed at 6 to 7 MB through the
+hour. I had no real GPU or tablet.
+
+A design and "wait" are as above. To "try the four gliders", make the designs (9, 6), (8, 6), (7, 6)
+and (6, 6), shake, and wait. Then choose Warm noon, wait, choose Gusty evening, and wait.
+
+### Bugs
+
+1. **Once the exhibit has been left running, a child's new design leaves almost no visible paint.**
+   - Input: open the page at 1366 by 768, and leave it for 61 minutes, which makes 193,000 of each.
+     Wait, make the first design (10, 1), shake, and wait.
+   - Right: Pink's 814 landings show on the ground, as they do on a fresh page. SPEC.md has landings
+     paint a carpet in each design's color so that they can be compared, and an exhibit that shakes
+     itself is often left alone.
+   - Seen: the ground looks as it did before the shake, and I could find no Pink carpet or flower.
+     It gained about 150 pink pixels, where a fresh page's gains about 2,500. Pink's seam, caught
+     seeds and 6,450 points are all there. The commonest color is meant to show the most, but here
+     it's the designs that nobody made which hide the child's. I didn't find how soon this sets in.
+2. **On a tablet on its side, the notebook scrolls sideways and cuts off Bring back.**
+   - Input: on a touch screen of 1133 by 744, try the four gliders, and open the notebook.
+   - Right: each row fits with its button, as it does on the narrower 1024 by 768.
+   - Seen: it scrolls sideways by 35 pixels, and only 19 of each button's 42 show. It scrolls by 20
+     at 1180 by 820, and by 15 at 1194 by 834. At 1133 the first four designs are enough to make it
+     scroll, once they have their totals. It fits at 1280, and with a mouse.
+3. **At 1024 by 768 the notebook can show only four rows.**
+   - Input: on a touch screen of that size, try the four gliders. Put the best, (7, 6), on all four
+     tabs, shake, and open the notebook.
+   - Right: README.md says that it "shows five rows or more" there.
+   - Seen: four whole rows. The first has its four colors on four lines, and the fifth is cut off.
+     Five show at 1366 by 768.
+
+### For the owner to decide
+
+1. **A handful's landings can't always be counted.** Make the first design (9, 6), and drop a
+   handful. In the soil, Violet's 10 landings make 9 marks and Teal's 8 make 7, since two seeds on
+   one meter look just like one. On the deep carpet of bug 1, those marks were all that I could see
+   of its landings. Staff asked to "count where they come down".
+2. **Paint can go while a color has never been used.** In the game alone, release the first design
+   with wings of 9, 8 and 7 in turn. Set its wing to 6, make the second design (12, 6), and put the
+   first back to 7. The next shake would take Poppy's paint, though Orange is free and has none. The
+   warning does name Poppy. Should a waiting design move to a color that comes free?
