@@ -1,5 +1,5 @@
 import test_tabs { BrowserTab, css, open_tab, role, wait }
-import ../looking { open_resting_forest, wait_for_seeds }
+import ../looking { make_design, open_resting_forest, wait_for_seeds }
 
 with test_tabs
 
@@ -59,6 +59,30 @@ test "a handful takes the new seed on the bench, and doesn't count as its trial"
   expect tab.texts(css(".verdict")) == ["Not tried in these gusts yet."]
   tab.click("Notebook")
   expect tab.texts(css("tbody tr"))[4] == "Wing 8 in the middle Pink – – – – – – Bring back"
+}
+
+test "a child who watches a handful and then shakes the tree reads how the new seed did" {
+  set_time_limit(20m)
+  (tab, line) = (open_resting_forest(), css(".verdict"))
+  wait_for_seeds(tab)
+  make_design(tab, "Poppy", 10, 1)
+  tab.click("Just a handful")
+  wait(3s)
+  tab.click("Shake the tree")
+  expect tab.is_visible("This round: 1,000 of each")
+  expect tab.texts(line) == ["Its trial has 1,000 still flying."]
+  expect tab.has_text(css(".ledger"), "+ 4,040 flying")
+
+  wait_for_seeds(tab)
+  expect tab.texts(css("tbody strong")) == ["6,450", "5,840", "2,702", "6,736"]
+  expect tab.texts(line) == ["Trial: 6,450 points. 2,770 more than the seed before."]
+  expect tab.texts(css(".ledger"))
+    == ["All 8,040 seeds so far = 1,936 sun + 4,514 shade + 1,308 trees + 282 gone + 0 flying"]
+
+  make_design(tab, "Pink", 6, 0)
+  tab.click("Shake the tree")
+  wait_for_seeds(tab)
+  expect tab.texts(line) == ["Trial: 2,114 points. 4,336 fewer than the seed before."]
 }
 
 fn stretch(tab: BrowserTab, hue: Str, wing: Int) {
