@@ -168,7 +168,7 @@ fn is_trying(flock: Flock, design: Design, recording: Recording) -> Bool {
   flock.entry.design == design and flock.air.recording == recording and flock.trial_aloft() > 0
 }
 
-spec fn Contest.has_tried(self, design: Design, recording: Recording) -> Bool {
+pub spec fn Contest.has_tried(self, design: Design, recording: Recording) -> Bool {
   @notebook.scores.has((design, recording))
     or (any flock in @stragglers { is_trying(flock, design, recording) })
     or any flock in @flocks { is_trying(flock, design, recording) }

@@ -68,6 +68,11 @@ pub type Game {
   // Nothing changes or loses a result, or drops a trial before it has one.
   claim every pub method { @contest.has_trials_of(old @contest) }
 
+  // A design that has had a full shake has its result in those gusts, or a trial that's flying.
+  claim if any shake in @contest.shakes { shake.amount == :full } {
+    every flock in @contest.flocks { @contest.has_tried(flock.entry.design, flock.air.recording) }
+  }
+
   // Paint only ever makes way for seeds that really fly.
   claim @contest.seeds_per_shake > 0
   claim every pub method {

@@ -20,6 +20,7 @@ type Model {
   snags: List<(Recording, Snag)> = [],
   released: Int = 0,
   next_number: Int = 0,
+  has_had_full_shake: Bool = false,
   trials_begun: Int = 0,
   designs: Set<Design> = Set(),
   finished: Set<(Design, Recording)> = Set(),
@@ -32,7 +33,10 @@ const full_shake = 2
 fn Model.copy_shake(edit self, game: Game, is_handful: Bool = false) {
   round = game.contest
   if @released == round.ledger.released { return }
-  opens_round = round.shakes.size == 1
+
+  // The first full shake after only handfuls opens a round too.
+  opens_round = round.shakes.size == 1 or not (is_handful or @has_had_full_shake)
+  if opens_round { @has_had_full_shake = not is_handful }
   first = if opens_round { 0 } else { @next_number }
   @next_number = first + (if is_handful { 1 } else { full_shake })
   for entry in round.lineup() {
