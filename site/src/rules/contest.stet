@@ -1,5 +1,6 @@
 // The designs that are being compared, and the air that they share. A round lasts until a design or
-// the recording changes. Of different rounds, only the trials in the notebook can be compared.
+// the recording changes, or a full shake follows only handfuls. Of different rounds, only the
+// trials in the notebook can be compared.
 import ./design { Design }
 import ./entry { Entry }
 import ./flock { Flock, endings_of }
@@ -60,6 +61,12 @@ pub fn Contest.new(seeds_per_shake: Size) -> Contest {
 }
 
 pub fn Contest.lineup(self) -> List<Entry> { @flocks.map(flock => flock.entry) }
+
+pub fn Contest.has_had_only_handfuls(self) -> Bool {
+  claim result == (@shakes.size > 0 and not any shake in @shakes { shake.amount == :full })
+
+  not @shakes.is_empty() and @shakes.all(shake => shake.amount == :handful)
+}
 
 // The recording is rewound, so a design that's kept meets the gusts that it met before. The seeds
 // that are aloft go on in the air that they have.

@@ -198,19 +198,35 @@ pub fn Game.shake(edit self, amount: Amount = :full) {
     @has_released(amount.count(@contest.seeds_per_shake), old self) and not @has_new_designs()
   }
 
-  // A changed design starts a round. Otherwise this one goes on, and the carpet isn't touched.
+  // A changed design starts a round.
   claim if old @can_shake() and old @has_new_designs() {
     @has_begun_round(@bench.lineup(), old self) and @contest.shakes == [Shake { tick: 0, amount }]
   }
 
+  // So does a full shake after only handfuls. Otherwise this round goes on. Neither costs paint.
   claim if old @can_shake() and not old @has_new_designs() {
-    @contest.air == old @contest.air
-      and @carpet == old @carpet
-      and @contest.shakes == old @contest.shakes + [Shake { tick: @contest.air.tick, amount }]
+    @carpet == old @carpet
+      and if amount == :full and old @contest.has_had_only_handfuls() {
+        @has_begun_again(old self)
+      } else {
+        @contest.air == old @contest.air
+          and @contest.shakes == old @contest.shakes + [Shake { tick: @contest.air.tick, amount }]
+      }
   }
 
   if not @can_shake() { return }
   if @has_new_designs() { @begin_round(@contest.air.recording) }
+  @release(amount)
+}
+
+// A trial has to be a round's first shake, so a full shake after only handfuls starts a new round.
+fn Game.release(edit self, amount: Amount) {
+  proved require @can_shake()
+
+  if amount == :full and @contest.has_had_only_handfuls() {
+    @contest.begin_round(@contest.lineup(), @contest.air.recording)
+  }
+
   @contest.shake(amount: amount)
 }
 
@@ -278,17 +294,22 @@ pub fn Game.step(edit self) {
   claim @has_painted(old @contest.next_arrivals(), old @carpet)
   claim @contest.lineup() == old @contest.lineup() and @has_settings_of(old self)
 
-  // The tape runs on, unless the round is waiting for its first shake.
-  spec now = if old @contest.shakes.is_empty() { 0 } else { old @contest.air.tick + 1 }
-  claim @contest.air == Air { ..old @contest.air, tick: now }
-
   // The tree shakes itself just when it's had 19 seconds' rest and at most one full shake is aloft.
+  spec now = if old @contest.shakes.is_empty() { 0 } else { old @contest.air.tick + 1 }
   spec left_aloft = old @contest.ledger.aloft - old @contest.next_arrivals().size
   spec shakes_itself = old @keeps_shaking
     and left_aloft <= 4 * old @contest.seeds_per_shake
     and if old @contest.shakes.last() is some(latest) { now - latest.tick >= 19 * 60 }
-  claim @contest.shakes
-    == old @contest.shakes + (if shakes_itself { [Shake { tick: now, amount: :full }] } else { [] })
+
+  // After only handfuls, that starts a round. Otherwise the tape runs on, unless the round is
+  // waiting for its first shake.
+  claim if shakes_itself and old @contest.has_had_only_handfuls() {
+    @has_begun_again(old self)
+  } else {
+    added = if shakes_itself { [Shake { tick: now, amount: :full }] } else { [] }
+    @contest.air == Air { ..old @contest.air, tick: now }
+      and @contest.shakes == old @contest.shakes + added
+  }
 
   // Waiting never takes a child's shake away.
   claim if old @can_shake() { @can_shake() }
@@ -307,10 +328,10 @@ pub fn Game.step(edit self) {
     if hung.size > most_snags { hung.remove_range(0, hung.size - most_snags) }
   }
 
-  // Left to itself, the tree goes on with this round, and doesn't take a half-made design. It
-  // always leaves room in the air for a child's shake.
+  // Left to itself, the tree goes on with this round's designs, and doesn't take a half-made one.
+  // It always leaves room in the air for a child's shake.
   is_due = (@ticks_since_shake() else ticks_between_shakes) >= ticks_between_shakes
-  if @keeps_shaking and is_due and @has_room_for(2) { @contest.shake() }
+  if @keeps_shaking and is_due and @has_room_for(2) { @release(:full) }
 }
 
 // The color of a seed that's flying in this recording. It's none, for gray, if its own would
@@ -353,6 +374,14 @@ spec fn Game.has_begun_round(self, lineup: [Entry], earlier: Game) -> Bool {
     and (every at, hung in @snags {
       identical(hung, earlier.snags[at].filter(snag => @carpet.has_layer_for(snag.entry)))
     })
+    and every flock in @contest.flocks { flock.tally.points == 0 }
+}
+
+// The `earlier` round's designs have opened a new one in the same recording, with a full shake.
+spec fn Game.has_begun_again(self, earlier: Game) -> Bool {
+  @contest.air == Air { ..earlier.contest.air, tick: 0 }
+    and @contest.lineup() == earlier.contest.lineup()
+    and @contest.shakes == [Shake { tick: 0, amount: :full }]
     and every flock in @contest.flocks { flock.tally.points == 0 }
 }
 
