@@ -82,18 +82,20 @@ pub fn Meadow.draw_carpet(self, edit pass: RenderPass, scene: Scene) {
   pass.draw_quads(
     @flecks,
     :alpha,
-    fleck => Quad.rectangle(
-      fleck.at,
-      vec2(2.6, 1.6) * fleck.size,
-      sin(fleck.at.x * 5 + fleck.lane) * 0.4,
-    ),
-    (pixel, fleck) => {
-      outside = ((pixel.uv * 2 - 1).length() - 0.85) * fleck.size
-
-      // Fresh paint sparkles.
-      fleck.color.mix(white, max(fleck.growth, 0) * 2).with_alpha(scene.cover(outside))
-    },
+    fleck => fleck.dab(),
+    (pixel, fleck) => fleck.paint_at(scene, pixel.uv),
   )
+}
+
+fn Fleck.dab(self) -> Quad {
+  Quad.rectangle(@at, vec2(2.6, 1.6) * @size, sin(@at.x * 5 + @lane) * 0.4)
+}
+
+fn Fleck.paint_at(self, scene: Scene, uv: Vec2) -> Rgba {
+  outside = ((uv * 2 - 1).length() - 0.85) * @size
+
+  // Fresh paint sparkles.
+  @color.mix(white, max(@growth, 0) * 2).with_alpha(scene.cover(outside))
 }
 
 // Draws the flowers in the lanes from `from` up to `to`.
@@ -101,17 +103,19 @@ pub fn Meadow.draw_flowers(self, edit pass: RenderPass, scene: Scene, from: F32,
   pass.draw_quads(
     @flowers,
     :alpha,
-    flower => {
-      height = if from <= flower.lane < to { flower.size } else { 0 }
-      upward = vec2(0.06 + 0.07 * sin(scene.drift * 0.7 - flower.at.x * 0.6), 0.5) * height
-      Quad { center: flower.at + upward, across: vec2(0.3 * height, 0), down: upward }
-    },
-    (pixel, flower) => flower.bloom_at(scene, vec2((pixel.uv.x - 0.5) * 0.6, pixel.uv.y)),
+    flower => flower.stalk(scene, if from <= flower.lane < to { flower.size } else { 0 }),
+    (pixel, flower) => flower.bloom_at(scene, pixel.uv),
   )
 }
 
-// `place` is measured from the foot of the stem, in flower heights.
-fn Fleck.bloom_at(self, scene: Scene, place: Vec2) -> Rgba {
+fn Fleck.stalk(self, scene: Scene, height: F32) -> Quad {
+  upward = vec2(0.06 + 0.07 * sin(scene.drift * 0.7 - @at.x * 0.6), 0.5) * height
+  Quad { center: @at + upward, across: vec2(0.3 * height, 0), down: upward }
+}
+
+fn Fleck.bloom_at(self, scene: Scene, uv: Vec2) -> Rgba {
+  // This is measured from the foot of the stem, in flower heights.
+  place = vec2((uv.x - 0.5) * 0.6, uv.y)
   stem = scene.cover(max(abs(place.x) - 0.018, place.y - 0.8) * @size)
   on_leaf = vec2(abs(place.x) - 0.12, place.y - 0.32).rotate(vec2(0.8, -0.6))
   leaves = scene.cover(((on_leaf * vec2(0.35, 1)).length() - 0.05) * @size)
