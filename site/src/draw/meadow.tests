@@ -149,3 +149,68 @@ test "after ten minutes or an hour, a new design's shake shows, and so do the ol
     expect photo.is_mostly(:gold, 133, 150)
   }
 }
+
+type Middle = Int where 20 <= it <= 140
+type Offset = Int where -8 <= it <= 8
+type Spread = Int where 10 <= it <= 20
+type Doublings = Int where 0 <= it <= 7
+
+// A design whose seeds land up to `spread` meters from a place that's `offset` from the new one's.
+data Rival { offset: Offset, spread: Spread, doublings: Doublings }
+
+// A full shake leaves 900 landings here, most of them near the middle.
+fn scatter(edit painted: Carpet, hue: Hue, middle: Int, spread: Int, shakes: Int) {
+  entry = Entry { ..glider, hue }
+  painted.assign(entry)
+  for k in 0..shakes * 900 {
+    seed = (k * 8 + Int(hue)) * 3
+    x = F32(middle) + (random(seed) - random(seed + 1)) * F32(spread)
+    column = forest.column_at(F64(x)) else continue
+    lane = (random(seed + 2) * 20).to_int_clamped(0, 19)
+    painted.paint(entry, :morning, forest.Spot { column, lane })
+  }
+}
+
+test "wherever and however often the other seven have landed, a new design shows half as much as alone" (
+  hue: Hue,
+  middle: Middle,
+  spread: Spread,
+  rivals: [Rival; 7],
+) {
+  set_time_limit(10m)
+  var painted = Carpet()
+  scatter(edit painted, hue, middle, spread, 1)
+  alone = Photo(painted).count(hue)
+
+  // The first three are in its round, so they've had its shake as well as their own.
+  others = Hue.all.filter(it => it != hue)
+  for at, rival in rivals {
+    shakes = 2.pow(rival.doublings) + (if at < 3 { 1 } else { 0 })
+    scatter(edit painted, others[at], middle + rival.offset, rival.spread, shakes)
+  }
+
+  expect 2 * Photo(painted).count(hue) >= alone > 1000
+}
+
+test "however often each was shaken, every design shows where it lands most, and no landing goes" (
+  doublings: [Doublings; 8],
+) {
+  set_time_limit(10m)
+  var painted = Carpet()
+  for at, hue in Hue.all {
+    scatter(edit painted, hue, 20 + 16 * at, 20, 2.pow(doublings[at]))
+  }
+
+  photo = Photo(painted)
+  for at, hue in Hue.all {
+    middle = F32(20 + 16 * at)
+
+    // If each has had one shake, this is about 600.
+    expect photo.count(hue, from: middle - 4, to: middle + 1) > 400
+  }
+
+  var meadow = Meadow(:morning)
+  meadow.grow(painted, :morning, 9)
+  counts = painted.counts_in(:morning)
+  expect meadow.flecks.items().all(fleck => (fleck.size > 0) == (counts[fleck.index] > 0))
+}
