@@ -1,4 +1,4 @@
-import test_tabs { BrowserTab, TestColor, css, open_tab }
+import test_tabs { BrowserTab, TestColor, css, open_tab, wait }
 import ./draw/strokes { Stroke }
 import ./draw/trails { Trails }
 import ./draw/wisps
@@ -8,7 +8,8 @@ import ./rules/flock { Flock, usual_of }
 import ./rules/game { Game }
 import ./rules/seed { Seed }
 import ./looking {
-  color_at, color_in_lane, draw_once, game_after, looks_like, open_forest, pass_time,
+  color_at, color_in_lane, draw_once, game_after, looks_like, make_design, open_forest,
+  open_resting_forest, pass_time,
 }
 
 with test_tabs
@@ -149,6 +150,18 @@ test "landings paint their own recording's carpet, which outlasts a lost GPU and
       expect (paint, flowers, caught) == (0, 0, 0)
     }
   }
+}
+
+test "a new design's paint shows even on the very spots where an older one has landed twice" {
+  set_time_limit(20m)
+  tab = open_resting_forest()
+  wait(1s)
+  make_design(tab, "Poppy", 4, 3)
+  tab.click("Shake the tree")
+  pass_time(tab, 14s)
+  pink = [6, 9, 12].sum(lane => count_along(tab, :pink, 53.0, lane))
+  violet = [6, 9, 12].sum(lane => count_along(tab, :violet, 53.0, lane))
+  expect pink > 30 and pink > violet
 }
 
 test "each design's seam in the soil is marked under its landings, and nowhere else" {

@@ -2,9 +2,11 @@
 import gpu
 import graphics { RenderPass }
 import shading {
-  Quad, Rgb, Rgba, Vec2, abs, cos, log2, random, sin, smoothstep, sqrt, srgb, vec2, white,
+  Quad, Rgb, Rgba, Vec2, abs, cos, log2, mix, random, saturate, sin, smoothstep, sqrt, srgb, vec2,
+  white,
 }
 import ../rules/carpet { Carpet, layer_count }
+import ../rules/entry { Hue }
 import ../rules/forest
 import ../rules/wind { Recording }
 import ./palette { hue_colors }
@@ -14,6 +16,25 @@ const stem_color = srgb(0x2a6428)
 
 // A flower for every fleck would hide the carpet.
 const flowering_share: F32 = 0.05
+
+// A coat of paint is about as many landings as one full shake leaves.
+const landings_per_coat: F32 = 1000
+
+// Wet paint weighs this many times as much as dry, so it outweighs all seven other colors.
+const wet_weight: F32 = 20
+
+// All the paint of one color, and the `weight` that each of its landings has.
+data Layer { coats: F32, weight: F32 }
+
+// However many coats there are, together they weigh as much as one. The first coat of a design
+// that's in the round is wet, and dries over the next half coat.
+fn Layer.new(counts: [u32], hue: Hue, is_in_round: Bool) -> Layer {
+  var landings = 0
+  for index in Int(hue)..counts.size by layer_count { landings += counts[index] }
+  coats = F32(landings) / landings_per_coat
+  wetness = if is_in_round { saturate(3 - 2 * coats) } else { 0 }
+  Layer { coats, weight: mix(1, wet_weight, wetness) / max(coats, 1) }
+}
 
 // One of the carpet's counts. `size` eases toward what that count calls for, and is still growing
 // by `growth`.
@@ -45,15 +66,23 @@ pub fn Meadow.new(recording: Recording) -> Meadow {
   Meadow { flecks: gpu.Buffer.of(flecks), flowers: gpu.Buffer.of(flowers), recording }
 }
 
-pub fn Meadow.grow(edit self, painted: Carpet, recording: Recording, seconds: F32) {
-  counts = gpu.Buffer.of(painted.counts_in(recording))
+// `round` has the colors of the designs that are being compared.
+pub fn Meadow.grow(edit self, painted: Carpet, recording: Recording, round: [Hue], seconds: F32) {
+  shown = painted.counts_in(recording)
+  by_hue = Hue.all.map(hue => Layer(shown, hue, round.has(hue)))
+  (counts, layers) = (gpu.Buffer.of(shown), gpu.Buffer.of(by_hue))
   is_swapped = replace(edit @recording, recording) != recording
   @flecks.each((_, edit fleck) => {
-    fleck.ease_to(radius_for(fleck.index, counts.items()), seconds * 7, is_swapped)
+    fleck.ease_to(radius_for(fleck.index, counts.items(), layers.items()), seconds * 7, is_swapped)
   })
 
+  // A deep carpet's flowers would hide thin paint. So the flowers on a spot share just one landing
+  // for each coat that the thinnest color has.
+  thinnest = by_hue.map(layer => layer.coats).filter(coats => coats > 0).min() else 0
   @flowers.each((_, edit flower) => {
-    flower.ease_to(height_for(counts.items()[flower.index]), seconds * 0.6, is_swapped)
+    allowed = share_of(flower.index, counts.items(), layers.items()) * max(thinnest, 1)
+    height = height_for(min(F32(counts.items()[flower.index]), allowed))
+    flower.ease_to(height, seconds * 0.6, is_swapped)
   })
 }
 
@@ -65,17 +94,30 @@ fn Fleck.ease_to(edit self, size: F32, rate: F32, is_swapped: Bool) {
   @size += @growth * min(rate, 1)
 }
 
-// The colors on a spot share it out, so however deep the carpet gets, the commonest shows the most.
-fn radius_for(index: u32, counts: [u32]) -> F32 {
+// The colors on a spot share it out by weight. So the one that's likeliest to land there shows the
+// most, however often the others have been shaken.
+fn share_of(index: u32, counts: [u32], layers: [Layer]) -> F32 {
+  if counts[index] == 0 { return 0 }
+  own = index % u32(layer_count)
+  var total: F32 = 0
+  for layer in 0..layer_count {
+    total += F32(counts[index - own + u32(layer)]) * layers[layer].weight
+  }
+
+  F32(counts[index]) * layers[own].weight / total
+}
+
+fn radius_for(index: u32, counts: [u32], layers: [Layer]) -> F32 {
   if counts[index] == 0 { return 0 }
   first = index - index % u32(layer_count)
   var total: F32 = 0
   for layer in 0..layer_count { total += F32(counts[first + u32(layer)]) }
-  min(0.25 + 0.045 * log2(total), 0.5) * sqrt(F32(counts[index]) / total)
+  min(0.25 + 0.045 * log2(total), 0.5) * sqrt(share_of(index, counts, layers))
 }
 
-fn height_for(count: u32) -> F32 {
-  if count == 0 { 0 } else { min(3 + 0.5 * log2(F32(count)), 4.8) }
+// A part of one landing grows a flower with that part of the area.
+fn height_for(landings: F32) -> F32 {
+  if landings < 1 { 3 * sqrt(landings) } else { min(3 + 0.5 * log2(landings), 4.8) }
 }
 
 pub fn Meadow.draw_carpet(self, edit pass: RenderPass, scene: Scene) {

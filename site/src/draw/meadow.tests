@@ -15,7 +15,7 @@ fn grow_all_over(edit painted: Carpet, edit meadow: Meadow) {
     }
   }
 
-  meadow.grow(painted, :morning, 9)
+  meadow.grow(painted, :morning, [:gold], 9)
 }
 
 fn sizes_in(meadow: Meadow) -> (F32, F32) {
@@ -28,9 +28,9 @@ test "another recording's paint and flowers go at once, and come back fully grow
   grown = sizes_in(meadow)
   expect grown.0 > 0 and grown.1 > 0
 
-  meadow.grow(painted, :evening, 0)
+  meadow.grow(painted, :evening, [:gold], 0)
   expect sizes_in(meadow) == (0, 0)
-  meadow.grow(painted, :morning, 0)
+  meadow.grow(painted, :morning, [:gold], 0)
   expect sizes_in(meadow) == grown
 }
 
@@ -38,7 +38,7 @@ test "a color's paint and flowers don't linger once it's another design's" {
   var painted = Carpet(), meadow = Meadow(:morning)
   grow_all_over(edit painted, edit meadow)
   painted.assign(Entry { ..glider, design: Design(5, 0) })
-  meadow.grow(painted, :morning, 0)
+  meadow.grow(painted, :morning, [:gold], 0)
   expect sizes_in(meadow) == (0, 0)
 }
 
@@ -57,9 +57,9 @@ const corner = vec2(-5, -10)
 // Each pixel has the hue that it clearly shows, if any.
 data Photo { pixels: List<Hue?> = List.filled(columns * rows, none) }
 
-fn Photo.new(painted: Carpet) -> Photo {
+fn Photo.new(painted: Carpet, round: [Hue]) -> Photo {
   var meadow = Meadow(:morning), photo = Photo {}
-  for _ in 0..2 { meadow.grow(painted, :morning, 9) }
+  for _ in 0..2 { meadow.grow(painted, :morning, round, 9) }
   for fleck in meadow.flecks.items() {
     if fleck.size > 0 {
       photo.draw(fleck, fleck.dab(), uv => fleck.paint_at(morning, uv))
@@ -130,7 +130,8 @@ test "after ten minutes or an hour, a new design's shake shows, and so do the ol
   var fresh = fresh_game()
   wait_for_all(edit fresh)
   try_out(edit fresh, [Design(10, 1)])
-  on_fresh_page = Photo(fresh.carpet)
+  round = fresh.contest.lineup().map(entry => entry.hue)
+  on_fresh_page = Photo(fresh.carpet, round)
 
   // Ten minutes of small shakes make 1,600 of each, and so stand in for 32,000 or 192,000.
   var left_alone = Game(50)
@@ -140,7 +141,7 @@ test "after ten minutes or an hour, a new design's shake shows, and so do the ol
   for times in [20, 120] {
     var painted = copy fresh.carpet
     deepen(edit painted, left_alone, times)
-    photo = Photo(painted)
+    photo = Photo(painted, round)
     expect 2 * photo.count(:pink) >= on_fresh_page.count(:pink) > 1500
     expect 2 * photo.count(:pink, from: 88, to: 106)
       >= on_fresh_page.count(:pink, from: 88, to: 106)
@@ -152,7 +153,7 @@ test "after ten minutes or an hour, a new design's shake shows, and so do the ol
 
 type Middle = Int where 20 <= it <= 140
 type Offset = Int where -8 <= it <= 8
-type Spread = Int where 10 <= it <= 20
+type Spread = Int where 10 <= it <= 60
 type Doublings = Int where 0 <= it <= 7
 
 // A design whose seeds land up to `spread` meters from a place that's `offset` from the new one's.
@@ -180,7 +181,7 @@ test "wherever and however often the other seven have landed, a new design shows
   set_time_limit(10m)
   var painted = Carpet()
   scatter(edit painted, hue, middle, spread, 1)
-  alone = Photo(painted).count(hue)
+  alone = Photo(painted, [hue]).count(hue)
 
   // The first three are in its round, so they've had its shake as well as their own.
   others = Hue.all.filter(it => it != hue)
@@ -189,7 +190,7 @@ test "wherever and however often the other seven have landed, a new design shows
     scatter(edit painted, others[at], middle + rival.offset, rival.spread, shakes)
   }
 
-  expect 2 * Photo(painted).count(hue) >= alone > 1000
+  expect 2 * Photo(painted, others[..3] + [hue]).count(hue) >= alone > 1000
 }
 
 test "however often each was shaken, every design shows where it lands most, and no landing goes" (
@@ -201,7 +202,7 @@ test "however often each was shaken, every design shows where it lands most, and
     scatter(edit painted, hue, 20 + 16 * at, 20, 2.pow(doublings[at]))
   }
 
-  photo = Photo(painted)
+  photo = Photo(painted, Hue.all[4..])
   for at, hue in Hue.all {
     middle = F32(20 + 16 * at)
 
@@ -210,7 +211,7 @@ test "however often each was shaken, every design shows where it lands most, and
   }
 
   var meadow = Meadow(:morning)
-  meadow.grow(painted, :morning, 9)
+  meadow.grow(painted, :morning, Hue.all[4..], 9)
   counts = painted.counts_in(:morning)
   expect meadow.flecks.items().all(fleck => (fleck.size > 0) == (counts[fleck.index] > 0))
 }

@@ -40,7 +40,7 @@ pub fn Picture.new(game: Game) -> Picture {
 pub fn Picture.step(edit self, game: Game, seconds: F64) {
   air = game.contest.air
   @light += (light_of(air.recording) - @light) * F32(seconds * 2.5)
-  @meadow.grow(game.carpet, air.recording, F32(seconds))
+  @meadow.grow(game.carpet, air.recording, game.contest.lineup().map(it => it.hue), F32(seconds))
   @trails.follow(game.contest)
   @time += seconds
   @drift += air.gust(F64(forest.mother.x)) * seconds
