@@ -105,3 +105,88 @@ test "five rows show on a touch screen too, even if one of them has four colors"
   expect tab.texts(css(".paint"))[4] == "Pink Snow Blue Orange" and count_rows_shown(tab) == 5
   expect not tab.overflows_horizontally(css(scrollers))
 }
+
+// Nothing scrolls sideways, and no figure, heading or button is cut short or off the screen.
+fn fits_across(tab: BrowserTab, width: Int) -> Bool {
+  boxes = tab.bounding_boxes(css(".dock :is(th, td, button, input, select, output)"))
+  boxes.all(box => box.x >= 0.0 and box.x + box.width <= F64(width))
+    and not tab.overflows_horizontally(
+      css("html, .dock, .board > * > *, tbody tr > *, .seed, .dock button, output, [role=tablist]")
+    )
+}
+
+// This gives the notebook its widest figures. A result is the same whenever its trial is flown, so
+// it only waits for room in the air.
+fn try_four_gliders(tab: BrowserTab) {
+  for slot, hue in ["Poppy", "Gold", "Teal", "Violet"] { make_design(tab, hue, 9 - slot, 6) }
+  tab.click("Shake the tree")
+  for recording in ["Warm noon", "Gusty evening"] {
+    while tab.is_disabled("Shake the tree") { wait(1s) }
+    tab.type("Recorded gusts", recording)
+  }
+
+  wait_for_seeds(tab)
+}
+
+test "on a tablet or a phone, a row of the notebook shows whole, with its totals and its button" {
+  set_time_limit(20m)
+  tab = open_resting_forest(is_touch: true)
+  try_four_gliders(tab)
+  tab.click("Notebook")
+  for (width, height) in [
+    (1133, 744), (1180, 820), (1194, 834), (1024, 768), (375, 667), (360, 800),
+  ] {
+    tab.resize(width, height)
+    expect tab.texts(css("tbody tr"))[0]
+      == "Wing 7 6 forward Blue 8,697 9,776 ★10,686 ★29,159 80 m 130+ m Bring back"
+    expect fits_across(tab, width)
+  }
+}
+
+test "on a phone, each of the scoreboard's figures shows, placed in its row as its heading is" {
+  set_time_limit(20m)
+  tab = open_resting_forest(is_touch: true)
+  wait_for_seeds(tab)
+  for width in [360, 390, 540] {
+    tab.resize(width, 844)
+    expect tab.texts(css("thead tr")) == ["Seed Points Sun Shade Trees Gone Flying Usual Longest"]
+    expect tab.texts(css("tbody tr"))[1] == "Gold 5,840 146 398 316 140 0 93 m 130+ m"
+    expect fits_across(tab, width)
+
+    (headings, cells) =
+      (tab.bounding_boxes(css("thead th")), tab.bounding_boxes(css("tbody tr:nth-child(2) > *")))
+    for at, cell in cells {
+      expect (cell.x, cell.width) == (headings[at].x, headings[at].width)
+      expect (cell.y == cells[0].y) == (headings[at].y == headings[0].y)
+    }
+  }
+}
+
+// The values that a finger gives, as it goes along a slider three pixels at a time. It takes hold
+// in the middle, since a browser ignores the first few pixels of a drag.
+fn values_along(tab: BrowserTab, slider: Str) -> List<Text> {
+  box = tab.bounding_box(slider)
+  var values = Set<Text>()
+  tab.finger_down(slider, box.width / 2.0, box.height / 2.0)
+  for x in 1..box.width.to_int_clamped() by 3 {
+    tab.finger_move(slider, F64(x), box.height / 2.0)
+    _ = values.add(tab.value(slider))
+  }
+
+  tab.finger_up()
+  values.keys()
+}
+
+test "on a phone or a tablet, a finger can slide to every wing and every weight" {
+  set_time_limit(10m)
+  tab = open_blank_tab()
+  tab.add_touch_screen()
+  tab.visit("/")
+  for (width, height) in [(360, 800), (390, 844), (1024, 768), (1133, 744)] {
+    tab.resize(width, height)
+    expect tab.bounding_box("Wing").width >= 100.0 and tab.bounding_box("Weight").width >= 100.0
+    expect values_along(tab, "Wing") == List.filled_by(17, k => "{k + 2}")
+    expect values_along(tab, "Weight") == List.filled_by(21, k => "{k - 10}")
+    expect tab.texts(css("output")) == ["18 + kernel 2 = 20", "10 forward"]
+  }
+}

@@ -4,8 +4,9 @@ import vectors { vec3 }
 import ./rules/entry { Hue }
 import ./rules/game { Game }
 
-pub fn open_forest(is_drawing: Bool = true) -> BrowserTab {
+pub fn open_forest(is_drawing: Bool = true, is_touch: Bool = false) -> BrowserTab {
   tab = open_blank_tab()
+  if is_touch { tab.add_touch_screen() }
   tab.add_gpu()
   tab.set_gpu_drawing(is_drawing)
   tab.resize(1140, 780)
@@ -62,8 +63,8 @@ pub fn game_after(ticks: Int, keeps_shaking: Bool = true) -> Game {
 }
 
 // A fresh page that doesn't draw, with Keep shaking switched off at once.
-pub fn open_resting_forest() -> BrowserTab {
-  tab = open_forest(is_drawing: false)
+pub fn open_resting_forest(is_touch: Bool = false) -> BrowserTab {
+  tab = open_forest(is_drawing: false, is_touch: is_touch)
   tab.set_frame_rate(30)
   tab.click("Keep shaking")
   tab
