@@ -1,5 +1,5 @@
 // Tests of what fits on a screen.
-import test_tabs { BoundingBox, BrowserTab, css, open_blank_tab, open_tab, wait }
+import test_tabs { BoundingBox, BrowserTab, css, open_blank_tab, open_tab, role, wait }
 import ./looking { make_design, open_resting_forest, wait_for_seeds }
 
 with test_tabs
@@ -188,5 +188,31 @@ test "on a phone or a tablet, a finger can slide to every wing and every weight"
     expect values_along(tab, "Wing") == List.filled_by(17, k => "{k + 2}")
     expect values_along(tab, "Weight") == List.filled_by(21, k => "{k - 10}")
     expect tab.texts(css("output")) == ["18 + kernel 2 = 20", "10 forward"]
+  }
+}
+
+// These are every tenth width, and those on each side of where the layout changes.
+const widths =
+  List.filled_by(109, k => 360 + 10 * k) + [551, 552, 671, 672, 935, 936, 1127, 1128, 1920]
+
+test "at every width from 360 up, by touch or mouse, everything fits and the sliders are long enough" {
+  set_time_limit(30m)
+  tab = open_resting_forest(is_touch: each(true, false))
+  try_four_gliders(tab)
+  make_design(tab, "Pink", 10, 0)
+  make_design(tab, "Snow", 4, 3)
+  make_design(tab, "Blue", 12, 7)
+  expect tab.texts(role(:tab)) == ["Poppy", "Violet", "Gold", "Orange"]
+
+  // The scoreboard comes first, and then the notebook.
+  for _ in 0..2 {
+    misfits = widths.filter(width => {
+      tab.resize(width, 768)
+      not fits_across(tab, width)
+        or tab.bounding_boxes(css("input[type=range]")).any(slider => slider.width < 100.0)
+    })
+
+    expect misfits == []
+    tab.click("Notebook")
   }
 }
