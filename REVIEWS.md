@@ -1,5 +1,8 @@
 # Reviews
 
+The bugs below have since been mended, apart from the second look's third, which README.md now
+allows for. The first review's first question has been answered, and the other questions are open.
+
 ## 2027-01-08, after the handful (db77a8b)
 
 I read the rules, the views and the claims. In Chromium I tried handfuls and full shakes in and across
