@@ -2,7 +2,7 @@
 import math { tau }
 import test_tabs { BrowserTab, TestColor, css, role, wait }
 import ./rules/entry { Hue }
-import ./looking { draw_once, looks_like, open_forest }
+import ./looking { draw_once, looks_like, make_design, open_forest }
 
 with test_tabs
 
@@ -20,6 +20,23 @@ test "a seed can only be followed while the chosen tab's design is in the round"
   tab.click(role(:tab, "Pink"))
   expect tab.is_disabled("Follow a seed")
   tab.type("Wing", "10")
+  expect tab.is_enabled("Follow a seed")
+}
+
+test "a new round lets go of the followed seed, even when it's the tree that starts it" {
+  set_time_limit(20m)
+  tab = open_forest(is_drawing: false)
+  tab.set_frame_rate(30)
+  wait(10s)
+  make_design(tab, "Poppy", 13, 3)
+  tab.click("Just a handful")
+  wait(4s)
+  tab.click("Follow a seed")
+  wait(14s)
+  expect tab.count(css(".ring")) == 1 and tab.is_visible("This round: 10 of each")
+
+  wait(2s)
+  expect tab.count(css(".ring")) == 0 and tab.is_visible("This round: 1,000 of each")
   expect tab.is_enabled("Follow a seed")
 }
 

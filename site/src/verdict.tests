@@ -1,5 +1,6 @@
+import ./rows { rows_of }
 import ./rules/design { Design }
-import ./rules/playing { fresh_game, run_for, try_out, wait_for_all }
+import ./rules/playing { drop_handful, fresh_game, run_for, try_out, wait_for_all }
 
 fn line_of(game: Game, slot: Slot) -> Text { Verdict(game, slot).in_words() }
 
@@ -38,6 +39,38 @@ test "a design that's brought back is compared with the last to fly, before any 
   try_out(edit game, [Design(5, 6)])
   game.reshape(0, Design(10, 0))
   expect line_of(game, 0) == "Trial: 3,680 points. 5,500 fewer than the seed before."
+}
+
+test "a design that has only had a handful isn't compared with, until it's brought back and shaken" {
+  set_time_limit(10m)
+  var game = fresh_game()
+  wait_for_all(edit game)
+  drop_handful(edit game, Design(10, 1))
+  try_out(edit game, [Design(6, 0)])
+  expect line_of(game, 0) == "Trial: 2,114 points."
+  last = rows_of(game).last() else panic("six designs have been released")
+  expect (last.design, last.hues) == (Design(10, 1), [:pink])
+  expect last.trials.all(trial => trial == :untried)
+
+  game.reshape(0, Design(10, 1))
+  expect game.bench.entry(0).hue == :pink and line_of(game, 0) == "Not tried in these gusts yet."
+  try_out(edit game, [])
+  expect line_of(game, 0) == "Trial: 6,450 points. 4,336 more than the seed before."
+}
+
+test "the line follows the chosen gusts, and choosing them gives a handful's design its trial" {
+  set_time_limit(10m)
+  var game = fresh_game()
+  wait_for_all(edit game)
+  drop_handful(edit game, Design(10, 1))
+  game.play(:noon)
+  wait_for_all(edit game)
+  expect line_of(game, 0) == "Trial: 4,890 points."
+
+  game.play(:morning)
+  expect line_of(game, 0) == "Its trial has 1,000 still flying."
+  wait_for_all(edit game)
+  expect line_of(game, 0) == "Trial: 6,450 points. 2,770 more than the seed before."
 }
 
 test "two tabs with one design each have their own seed before" {

@@ -1,5 +1,5 @@
 import ./design { Notch, Share }
-import ./playing { fresh_game, run_for, wait_for_all }
+import ./playing { drop_handful, fresh_game, run_for, try_out, wait_for_all }
 import ./seed { Ending, Seed }
 
 fn paint_in(game: Game, recording: Recording, hue: Hue) -> Int {
@@ -390,6 +390,22 @@ test "the ninth design warns, then rakes its color from every recording's carpet
     expect game.snags_in(recording)
       == earlier.snags_in(recording).filter(snag => snag.entry.hue != :poppy)
   }
+}
+
+test "a ninth design's handful rakes paint as a full shake would, and the old result stays" {
+  set_time_limit(10m)
+  var game = fresh_game()
+  wait_for_all(edit game)
+  for wing in [9, 8, 7, 6] { try_out(edit game, [Design(wing, 0)]) }
+  game.reshape(0, Design(5, 0))
+  expect game.hues_to_rake() == [:poppy]
+
+  drop_handful(edit game, Design(5, 0))
+  expect game.carpet.owners[Int(Hue.poppy)] == Design(5, 0) and paint_of(game, :poppy) == 10
+  expect game.contest.flocks[0].tally.points == 60
+  expect game.contest.trial_of(Design(5, 0), :morning) == :untried
+  expect not game.carpet.owners.has(Design(10, 0))
+  expect game.contest.trial_of(Design(10, 0), :morning).score()?.points == 3680
 }
 
 test "seeds whose color goes to another design while they fly are counted, and paint nothing" {

@@ -23,3 +23,10 @@ pub fn try_out(edit game: Game, designs: [Design]) {
   game.shake()
   wait_for_all(edit game)
 }
+
+// Puts this design on the first tab, drops a handful, and waits.
+pub fn drop_handful(edit game: Game, design: Design) {
+  game.reshape(0, design)
+  game.shake(amount: :handful)
+  wait_for_all(edit game)
+}
