@@ -4,7 +4,7 @@ import ./draw/trails { Trails }
 import ./draw/wisps
 import ./rules/design { Design }
 import ./rules/entry { Hue }
-import ./rules/flock { Flock, usual_of }
+import ./rules/flock { Flock }
 import ./rules/game { Game }
 import ./rules/seed { Seed }
 import ./looking {
@@ -173,8 +173,8 @@ test "each design's seam in the soil is marked under its landings, and nowhere e
     for meter in 0..160 by 4 {
       is_marked =
         looks_like(color_at(tab, F64(meter) + 0.5, -11.3 - 2.3 * F64(row)), flock.entry.hue)
-      if flock.landings[meter * 2] > 0 { expect is_marked }
-      if later[row].landings[meter * 2..meter * 2 + 2].sum() == 0 { expect not is_marked }
+      if flock.distances.landings[meter * 2] > 0 { expect is_marked }
+      if later[row].distances.landings[meter * 2..meter * 2 + 2].sum() == 0 { expect not is_marked }
     }
   }
 }
@@ -186,8 +186,8 @@ fn ledger_of(game: Game) -> Text {
 
 fn row_of(flock: Flock) -> List<Text> {
   tally = flock.tally
-  usual = usual_of(flock.landings) else panic("some have landed")
-  longest = flock.longest() else panic("some have landed")
+  usual = flock.distances.usual() else panic("some have landed")
+  longest = flock.distances.longest() else panic("some have landed")
   counts: List<Int> = [
     tally.points,
     tally.sunlit,

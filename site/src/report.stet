@@ -3,9 +3,9 @@
 import ./quarry
 import ./rows { Row, rows_of }
 import ./rules/bench { Slot }
+import ./rules/distances { Reach }
 import ./rules/entry { Entry, Hue }
 import ./rules/flight { ticks_per_second }
-import ./rules/flock { Reach, usual_of }
 import ./rules/game { Game }
 import ./rules/tally { Tally }
 import ./rules/wind { Recording }
@@ -48,7 +48,7 @@ pub fn Report.new(game: Game) -> Report {
   claim every row, copies in game.contest.flocks {
     result.round[row].hue == copies.entry.hue
       and result.round[row].tally == copies.tally
-      and result.round[row].longest == copies.longest()
+      and result.round[row].longest == copies.distances.longest()
   }
 
   Report {
@@ -58,8 +58,8 @@ pub fn Report.new(game: Game) -> Report {
     round: game.contest.flocks.map(copies => Progress {
       hue: copies.entry.hue,
       tally: copies.tally,
-      usual: usual_of(copies.landings),
-      longest: copies.longest(),
+      usual: copies.distances.usual(),
+      longest: copies.distances.longest(),
     }),
     rows: rows_of(game),
     ledger: game.contest.ledger,

@@ -57,7 +57,7 @@ test "seeds that blow out on the left count as 30 meters, which a longer landing
   wait_for_all(edit game)
 
   rows = Report(game).round
-  expect game.contest.flocks[..2].map(flock => flock.crossings) == [[691, 0], [172, 0]]
+  expect game.contest.flocks[..2].map(flock => flock.distances.crossings) == [[691, 0], [172, 0]]
   expect rows[0].tally.blown_away == 691 and rows[1].tally.blown_away == 172
   expect rows[0].longest == Reach { meters: 30, is_crossing: true }
   expect rows[1].longest == Reach { meters: 77, is_crossing: false }

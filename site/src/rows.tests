@@ -1,4 +1,4 @@
-import ./rules/flock { Reach }
+import ./rules/distances { Reach }
 import ./rules/playing { fresh_game, run_for, try_out, wait_for_all }
 import ./rules/trial { Score }
 

@@ -22,8 +22,9 @@ pub fn chart(flocks: [Flock]) -> List<Stroke> {
       color: white.with_alpha(0.03),
     })
 
+    landings = flock.distances.landings
     for meter in 0..forest.width {
-      count = flock.landings[meter * columns_per_meter..(meter + 1) * columns_per_meter].sum()
+      count = landings[meter * columns_per_meter..(meter + 1) * columns_per_meter].sum()
       if count == 0 { continue }
       marks.push(bar(vec2(F32(meter) + 0.5, y), F32(count) / F32(flock.tally.released), color))
     }

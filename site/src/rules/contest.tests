@@ -21,15 +21,16 @@ fn play_round(edit contest: Contest, lineup: [Entry], recording: Recording) -> L
 test "twins in two colors land on the very same ground" {
   var contest = Contest(15)
   flocks = play_round(edit contest, [glider, Entry { ..glider, hue: :pink }], each(Recording.all))
-  expect flocks[0].landings.sum() > 0
-  expect flocks[0].landings == flocks[1].landings and flocks[0].tally == flocks[1].tally
+  expect flocks[0].distances.landings.sum() > 0
+  expect flocks[0].distances.landings == flocks[1].distances.landings
+    and flocks[0].tally == flocks[1].tally
 }
 
 test "a result depends on the recording, and not on the rivals or on earlier rounds" {
   var contest = Contest(15)
-  alone = play_round(edit contest, [glider], :morning)[0].landings
-  expect play_round(edit contest, [spinner, glider], :morning)[1].landings == alone
-  expect play_round(edit contest, [glider], :evening)[0].landings != alone
+  alone = play_round(edit contest, [glider], :morning)[0].distances.landings
+  expect play_round(edit contest, [spinner, glider], :morning)[1].distances.landings == alone
+  expect play_round(edit contest, [glider], :evening)[0].distances.landings != alone
 }
 
 test "seeds of an earlier round are counted in the ledger, and not in the new round" {

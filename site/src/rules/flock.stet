@@ -1,24 +1,21 @@
 // All the copies of one design that have been released in a round.
 import ./design { Design }
+import ./distances { Distances }
 import ./entry { Entry }
-import ./forest { Column, Edge }
 import ./seed { Ending, Seed }
 import ./shake { Amount, Shake }
 import ./tally { Tally }
 import ./wind { Air, Recording }
 
-// `air` is its own round's recording, which runs on for it after that round is over. `landings`
-// counts the seeds on each column of ground, and `crossings` those that blew out over each edge.
-// `trial` has how each seed of the first shake ended, by its number, or none while it flies. It's
-// empty if that shake was a handful. The latest handful's numbers go from `handful_from` up to
-// `handful_to`.
+// `air` is its own round's recording, which runs on for it after that round is over. `trial` has
+// how each seed of the first shake ended, by its number, or none while it flies. It's empty if that
+// shake was a handful. The latest handful's numbers go from `handful_from` up to `handful_to`.
 pub type Flock {
   pub readonly entry: Entry,
   pub readonly air: Air,
   pub readonly seeds: List<Seed> = [],
   pub readonly tally: Tally = Tally(),
-  pub readonly landings: List<Int>,
-  pub readonly crossings: List<Int> = [0, 0],
+  pub readonly distances: Distances = Distances(),
   pub readonly shakes: List<Shake> = [],
   pub readonly trial: List<Ending?> = [],
   handful_from: Int = 0,
@@ -28,8 +25,8 @@ pub type Flock {
   claim @tally.aloft == @seeds.size
 
   // So are the ones that it says have landed, or gone.
-  claim @landings.size == forest.column_count and @landings.sum() == @tally.sunlit + @tally.shaded
-  claim @crossings.size == 2 and @crossings.sum() == @tally.blown_away
+  claim @distances.landings.sum() == @tally.sunlit + @tally.shaded
+  claim @distances.crossings.sum() == @tally.blown_away
 
   // The tape waits at its start for the first shake.
   claim @air.tick >= 0 and if @shakes.is_empty() { @air.tick == 0 and @tally.released == 0 }
@@ -60,7 +57,7 @@ pub type Flock {
 pub fn Flock.new(entry: Entry, recording: Recording) -> Flock {
   claim every number: Int { not result.is_in_latest_handful(number) }
 
-  Flock { entry, air: Air { recording, tick: 0 }, landings: List.filled(forest.column_count, 0) }
+  Flock { entry, air: Air { recording, tick: 0 } }
 }
 
 // Seeds are numbered in the order of their release, so each shake has new ones.
@@ -68,8 +65,7 @@ pub fn Flock.release(edit self, count: Size, amount: Amount = :full) {
   claim @entry == old @entry and @air == old @air
   claim @shakes == old @shakes + [Shake { tick: @air.tick, amount }]
   claim @tally.released == old @tally.released + count
-  claim @tally.points == old @tally.points and @landings == old @landings
-  claim @crossings == old @crossings
+  claim @tally.points == old @tally.points and @distances == old @distances
   claim if old @shakes.is_empty() and amount == :full {
     @trial.size == count and @trial_aloft() == count
   } else {
@@ -113,20 +109,11 @@ pub fn Flock.step(edit self) -> List<Ending> {
   claim @tally.points
     == old @tally.points + result.sum(it => tally.points_for(it, @entry.design.kernel))
   claim @tally.has_counted(result, old @tally)
+  claim @distances.has_counted(result, old @distances)
 
   // Each seed is moved just once, through its own air, and ends only as its own flight does.
   claim identical(result, endings_of(old @seeds, old @air))
   claim every seed in @seeds { flew_on_from(old @seeds, old @air, seed) }
-
-  claim every column, count in @landings {
-    count
-      == (old @landings)[column] + result.count(it => it is :landed(spot) and spot.column == column)
-  }
-
-  claim every side, count in @crossings {
-    count
-      == (old @crossings)[side] + result.count(it => it is :blown_away(edge) and Int(edge) == side)
-  }
 
   air = @air
   var endings = List<Ending>()
@@ -165,8 +152,7 @@ pub fn Flock.step(edit self) -> List<Ending> {
     number = @seeds.swap_remove(index).number
     if number < @trial.size { @trial[number] = ending }
     @tally.settle(ending, @entry.design.kernel)
-    if ending is :landed(spot) { @landings[spot.column] += 1 }
-    if ending is :blown_away(edge) { @crossings[Int(edge)] += 1 }
+    @distances.add(ending)
     endings.push(ending)
   }
 
@@ -231,90 +217,3 @@ fn moved(take seed: Seed, air: Air) -> Moved {
   ending = seed.step(air)
   Moved { seed, ending }
 }
-
-// Half of the landings are within this many meters of the mother tree. It's none until a seed has
-// landed.
-pub fn usual_of(landings: [Int]) -> Int? {
-  total = landings.sum()
-  if total == 0 { return none }
-
-  var by_distance = List.filled(forest.width + 1, 0)
-  for column, count in landings { by_distance[forest.meters_from_mother(column)] += count }
-
-  var usual = 0, within = by_distance[0]
-  while within * 2 < total {
-    usual += 1
-    within += by_distance[usual]
-  }
-
-  usual
-}
-
-// How far from the mother tree a seed got. One that blew out is measured to the edge that it
-// crossed.
-pub data Reach { meters: Int, is_crossing: Bool }
-
-// This is none until a seed has landed or blown out.
-pub fn Flock.longest(self) -> Reach? {
-  // No seed got farther than it says, and a crossing wins a tie.
-  claim every column: Column {
-    if @landings[column] > 0 {
-      result is some(best) and best.meters >= (column / 2 - 30).abs()
-    }
-  }
-
-  claim if @has_crossed(:right) { result == Reach { meters: 130, is_crossing: true } }
-  claim if @has_crossed(:left) {
-    result is some(best) and (best.meters > 30 or best == Reach { meters: 30, is_crossing: true })
-  }
-
-  // Some seed really did get that far.
-  claim if result is some(best) {
-    if best.is_crossing {
-      (best.meters == 30 and @has_crossed(:left)) or (best.meters == 130 and @has_crossed(:right))
-    } else {
-      any column: Column {
-        @landings[column] > 0 and best.meters == (column / 2 - 30).abs()
-      }
-    }
-  }
-
-  longest_of(@landings, @crossings)
-}
-
-pub fn longest_of(landings: [Int], crossings: [Int]) -> Reach? {
-  proved require landings.size == forest.column_count and crossings.size == 2
-
-  var longest = farthest_of(landings).map(meters => Reach { meters, is_crossing: false })
-  for edge in [Edge.left, Edge.right] {
-    if crossings[Int(edge)] > 0 and edge.meters >= (longest?.meters else 0) {
-      longest = Reach { meters: edge.meters, is_crossing: true }
-    }
-  }
-
-  longest
-}
-
-fn farthest_of(landings: [Int]) -> Int? {
-  proved require landings.size == forest.column_count
-  claim is_farthest(result, landings)
-
-  var farthest: Int? = none
-  for column, count in landings {
-    invariant is_farthest(farthest, landings[..column])
-
-    if count > 0 {
-      farthest = max(farthest else 0, forest.meters_from_mother(column))
-    }
-  }
-
-  farthest
-}
-
-spec fn is_farthest(farthest: Int?, landings: [Int]) -> Bool {
-  meters = farthest else return every count in landings { count <= 0 }
-  (every column, count in landings { count <= 0 or (column / 2 - 30).abs() <= meters })
-    and any column, count in landings { count > 0 and (column / 2 - 30).abs() == meters }
-}
-
-spec fn Flock.has_crossed(self, edge: Edge) -> Bool { @crossings[Int(edge)] > 0 }

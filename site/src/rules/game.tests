@@ -19,8 +19,8 @@ test "the carpet has each landing where it fell, in its design's color" {
   var game = Game(20)
   run_for(edit game, 40)
   for flock in game.contest.flocks {
-    expect flock.landings.sum() > 0
-    for column, count in flock.landings {
+    expect flock.distances.landings.sum() > 0
+    for column, count in flock.distances.landings {
       spots = List.filled_by(forest.lane_count, lane => forest.Spot { column, lane })
       expect spots.sum(
         spot => Int(game.carpet.counts[carpet.index_of(:morning, spot, flock.entry.hue)])

@@ -1,9 +1,9 @@
 // A fair trial of a design: its seeds in a round's first shake, which meet a recording from its
 // start.
 import ./design { Design, Share }
-import ./flock { Reach, journey, longest_of, usual_of }
+import ./distances { Distances, Reach }
+import ./flock { journey }
 import ./seed { Ending }
-import ./forest
 import ./tally
 import ./wind { Air, Recording }
 
@@ -21,15 +21,12 @@ pub fn Trial.score(self) -> Score? {
 pub fn Score.new(endings: [Ending?], kernel: Share) -> Score {
   claim result.points == endings.sum(ending => points_for(ending, kernel))
 
-  landings = List.filled_by(forest.column_count, column => {
-    endings.count(it => it is some(:landed(spot)) and spot.column == column)
-  })
-
-  crossings = forest.Edge.all.map(edge => endings.count(it => it == some(:blown_away(edge))))
+  var distances = Distances()
+  for ending in endings.filter_map(it => it) { distances.add(ending) }
   Score {
     points: endings.sum(ending => points_for(ending, kernel)),
-    usual: usual_of(landings),
-    longest: longest_of(landings, crossings),
+    usual: distances.usual(),
+    longest: distances.longest(),
   }
 }
 

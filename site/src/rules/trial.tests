@@ -28,8 +28,11 @@ test "a trial scores what the scoreboard shows for one shake, however many shake
   }
 
   expect thrice.trial_aloft() == 0
-  expect Score(thrice.trial, 20 - wing)
-    == Score { points: once.tally.points, usual: usual_of(once.landings), longest: once.longest() }
+  expect Score(thrice.trial, 20 - wing) == Score {
+    points: once.tally.points,
+    usual: once.distances.usual(),
+    longest: once.distances.longest(),
+  }
 }
 
 test "a trial with no landing scores 0, and has a Longest only if a seed blew out" {

@@ -6,9 +6,8 @@ import ../rows { Row, starred_in, total_column }
 import ../rules/design { Design, Notch, Share }
 import ../rules/entry { Hue }
 import ../rules/wind { Recording }
-import ./scoreboard { in_meters }
 import ./specimen { Thumbnail }
-import ./workbench { describe }
+import ./words { balance_in_words, blank, meters_in_words, reach_in_words }
 
 // A row as it's written. `points` has one for each recording, and then the total.
 data Line {
@@ -33,8 +32,8 @@ fn lines_of(rows: [Row], chosen: Recording) -> List<Line> {
       balance: row.design.balance,
       hues: row.hues,
       points: List.filled_by(starred.size, at => figure_of(row, at, starred[at])),
-      usual: in_meters(score?.usual),
-      longest: in_meters(score?.longest?.meters, or_more: score?.longest?.is_crossing == true),
+      usual: meters_in_words(score?.usual),
+      longest: reach_in_words(score?.longest),
     }
   })
 }
@@ -45,7 +44,7 @@ fn figure_of(row: Row, at: Int, starred: Int?) -> Figure {
   }
 
   is_flying = row.trials.get(at) is some(:flying(_))
-  Figure { text: if is_flying { "flying" } else { "–" }, has_star: false }
+  Figure { text: if is_flying { "flying" } else { blank }, has_star: false }
 }
 
 pub view Notebook() {
@@ -84,7 +83,7 @@ pub view Notebook() {
           "usual" => "{line.usual}"
           "longest" => "{line.longest}"
           else => <button
-            aria-label="Bring back wing {line.wing}, {describe(line.balance)}"
+            aria-label="Bring back wing {line.wing}, {balance_in_words(line.balance)}"
             on.click={exhibit.reshape(Design(line.wing, line.balance))}
           >
             "Bring back"
@@ -98,7 +97,7 @@ pub view Notebook() {
 view Seed(line: Line) {
   <div class="seed" style.--hue={line.hues.first()?.css else "#8d857c"}>
     <Thumbnail shape={Design(line.wing, line.balance)}/>
-    <span>"Wing {line.wing} " <small>{describe(line.balance)}</small></span>
+    <span>"Wing {line.wing} " <small>{balance_in_words(line.balance)}</small></span>
   </div>
 }
 

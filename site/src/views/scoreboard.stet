@@ -4,8 +4,9 @@ import extra/data_table { column }
 import ../exhibit
 import ../report { Progress }
 import ../rules/entry { Hue }
+import ./words { meters_in_words, reach_in_words }
 
-// The Longest column shows `longest`, and is sorted by `longest_rank`, which puts 30+ above 30.
+// The Longest column shows `longest`, and is sorted by `longest_rank`.
 data Standing {
   hue: Hue,
   aloft: Int,
@@ -31,8 +32,8 @@ fn Standing.new(progress: Progress) -> Standing {
     caught: tally.caught,
     blown_away: tally.blown_away,
     usual: progress.usual,
-    longest: in_meters(longest?.meters, or_more: longest?.is_crossing == true),
-    longest_rank: longest.map(it => it.meters * 2 + (if it.is_crossing { 1 } else { 0 })),
+    longest: reach_in_words(longest),
+    longest_rank: longest?.rank(),
     points: tally.points,
   }
 }
@@ -65,7 +66,7 @@ pub view Scoreboard() {
           "points" => <strong class.best={standing.points == @best and @best > 0}>
             {standing.points.with_commas()}
           </strong>
-          "usual" => "{in_meters(standing.usual)}"
+          "usual" => "{meters_in_words(standing.usual)}"
           "longest_rank" => "{standing.longest}"
           "sunlit" => "{standing.sunlit.with_commas()}"
           "shaded" => "{standing.shaded.with_commas()}"
@@ -77,11 +78,6 @@ pub view Scoreboard() {
     </data_table.Table>
     <Ledger/>
   </section>
-}
-
-pub fn in_meters(distance: Int?, or_more: Bool = false) -> Text {
-  meters = distance else return "–"
-  if or_more { "{meters}+ m" } else { "{meters} m" }
 }
 
 view Heading() {

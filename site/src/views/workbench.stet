@@ -6,6 +6,7 @@ import ../rules/bench
 import ../rules/design { Notch, budget, farthest_notch, largest_share, smallest_share }
 import ./preview { Preview }
 import ./specimen { Specimen }
+import ./words { balance_in_words }
 
 const slots = List.filled_by(bench.slot_count, slot => slot)
 
@@ -52,7 +53,7 @@ pub view Workbench(edit shows_notebook: Bool) {
           value={@shape.balance}
           on.input={exhibit.slide_weight(value)}
         />
-        <output for="weight">{describe(@shape.balance)}</output>
+        <output for="weight">{balance_in_words(@shape.balance)}</output>
       </div>
       <Preview shape={@shape}/>
     </tabs.Panel>
@@ -63,9 +64,4 @@ pub view Workbench(edit shows_notebook: Bool) {
       </button>
     </footer>
   </section>
-}
-
-pub fn describe(balance: Notch) -> Text {
-  if balance == 0 { return "in the middle" }
-  if balance > 0 { "{balance} forward" } else { "{-balance} back" }
 }
