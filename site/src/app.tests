@@ -189,7 +189,7 @@ fn row_of(flock: Flock) -> List<Text> {
   usual = flock.distances.usual() else panic("some have landed")
   longest = flock.distances.longest() else panic("some have landed")
   counts: List<Int> = [
-    tally.points,
+    flock.points,
     tally.sunlit,
     tally.shaded,
     tally.caught,
@@ -226,7 +226,7 @@ test "the scoreboard accounts for every seed, and a tree that's told to rest rel
   expect game.contest.ledger.blown_away > 0
   expect tab.texts(css("tbody tr > :last-child"))[1] == "130+ m"
   expect without_commas(tab, "tbody tr > *") == game.contest.flocks.flat_map(flock => row_of(flock))
-  best = game.contest.flocks.map(flock => flock.tally.points).max() else 0
+  best = game.contest.flocks.map(flock => flock.points).max() else 0
   expect without_commas(tab, ".best") == ["{best}"]
   expect tab.bounding_boxes(css("thead th")).map(box => box.x) == columns
   expect not tab.overflows_horizontally(css("tbody tr > *"))

@@ -11,7 +11,7 @@ import ./rules/tally { Tally }
 import ./rules/wind { Recording }
 import ./verdict { Verdict }
 
-pub data Progress { hue: Hue, tally: Tally, usual: Int?, longest: Reach? }
+pub data Progress { hue: Hue, tally: Tally, points: Int, usual: Int?, longest: Reach? }
 
 // `lineup`, `can_follow` and `verdicts` are about what's on the bench, and `round` is how the
 // designs that last flew are doing. `rows` are the notebook's.
@@ -48,6 +48,7 @@ pub fn Report.new(game: Game) -> Report {
   claim every row, copies in game.contest.flocks {
     result.round[row].hue == copies.entry.hue
       and result.round[row].tally == copies.tally
+      and result.round[row].points == copies.points
       and result.round[row].longest == copies.distances.longest()
   }
 
@@ -58,6 +59,7 @@ pub fn Report.new(game: Game) -> Report {
     round: game.contest.flocks.map(copies => Progress {
       hue: copies.entry.hue,
       tally: copies.tally,
+      points: copies.points,
       usual: copies.distances.usual(),
       longest: copies.distances.longest(),
     }),

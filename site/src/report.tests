@@ -44,7 +44,7 @@ test "after the first shake, only Gold's Longest has a plus, and its gone seeds 
   rows = Report(game).round
   expect rows.map(row => row.longest?.meters) == [113, 130, 99, 45]
   expect rows.map(row => row.longest?.is_crossing) == [false, true, false, false]
-  expect rows[1].usual == 93 and rows[1].tally.points == 5840
+  expect rows[1].usual == 93 and rows[1].points == 5840
 }
 
 test "seeds that blow out on the left count as 30 meters, which a longer landing beats" {

@@ -35,7 +35,7 @@ test "while the tree keeps shaking, only its first shake counts" {
     expect stars_of(game) == [6736, none, none, none]
     expect rows_of(game).all(row => row.trials[1..] == [:untried, :untried])
     expect game.contest.flocks.all(flock => {
-      flock.tally.points > (row_for(game, flock.entry.design).points_in(0) else 99_999)
+      flock.points > (row_for(game, flock.entry.design).points_in(0) else 99_999)
     })
   }
 }

@@ -73,7 +73,7 @@ pub fn Contest.has_had_only_handfuls(self) -> Bool {
 pub fn Contest.begin_round(edit self, lineup: [Entry], recording: Recording) {
   claim @air == Air { recording, tick: 0 } and @lineup() == lineup
   claim @ledger == old @ledger
-  claim every flock in @flocks { flock.tally == Tally() }
+  claim every flock in @flocks { flock.tally == Tally() and flock.points == 0 }
   claim every flock in @flocks {
     every number: Int { not flock.is_in_latest_handful(number) }
   }
@@ -247,5 +247,5 @@ fn settle_all(edit ledger: Tally, arrivals: [Arrival]) {
   claim ledger.aloft == old ledger.aloft - arrivals.size and ledger.released == old ledger.released
   claim ledger.has_counted(arrivals.map(it => it.ending), old ledger)
 
-  for arrival in arrivals { ledger.settle(arrival.ending, arrival.entry.design.kernel) }
+  for arrival in arrivals { ledger.settle(arrival.ending) }
 }

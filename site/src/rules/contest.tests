@@ -24,6 +24,7 @@ test "twins in two colors land on the very same ground" {
   expect flocks[0].distances.landings.sum() > 0
   expect flocks[0].distances.landings == flocks[1].distances.landings
     and flocks[0].tally == flocks[1].tally
+  expect flocks[0].points == flocks[1].points
 }
 
 test "a result depends on the recording, and not on the rivals or on earlier rounds" {
@@ -43,6 +44,7 @@ test "seeds of an earlier round are counted in the ledger, and not in the new ro
   expect run_for(edit contest, 60).size == 30
   expect contest.ledger.released == 30 and contest.ledger.aloft == 0
   expect contest.stragglers.is_empty() and contest.flocks[0].tally == Tally()
+  expect contest.flocks[0].points == 0
 }
 
 type Ticks = Int where 0 <= it <= 400

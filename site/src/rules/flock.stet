@@ -2,6 +2,7 @@
 import ./design { Design }
 import ./distances { Distances }
 import ./entry { Entry }
+import ./scoring { points_for }
 import ./seed { Ending, Seed }
 import ./shake { Amount, Shake }
 import ./tally { Tally }
@@ -15,6 +16,7 @@ pub type Flock {
   pub readonly air: Air,
   pub readonly seeds: List<Seed> = [],
   pub readonly tally: Tally = Tally(),
+  pub readonly points: Int = 0,
   pub readonly distances: Distances = Distances(),
   pub readonly shakes: List<Shake> = [],
   pub readonly trial: List<Ending?> = [],
@@ -27,6 +29,9 @@ pub type Flock {
   // So are the ones that it says have landed, or gone.
   claim @distances.landings.sum() == @tally.sunlit + @tally.shaded
   claim @distances.crossings.sum() == @tally.blown_away
+
+  // Only seeds in the sun have points, and each has some.
+  claim @points >= @tally.sunlit and (@tally.sunlit > 0 or @points == 0)
 
   // The tape waits at its start for the first shake.
   claim @air.tick >= 0 and if @shakes.is_empty() { @air.tick == 0 and @tally.released == 0 }
@@ -55,6 +60,7 @@ pub type Flock {
   }
 
 pub fn Flock.new(entry: Entry, recording: Recording) -> Flock {
+  claim result.tally == Tally() and result.points == 0
   claim every number: Int { not result.is_in_latest_handful(number) }
 
   Flock { entry, air: Air { recording, tick: 0 } }
@@ -65,7 +71,7 @@ pub fn Flock.release(edit self, count: Size, amount: Amount = :full) {
   claim @entry == old @entry and @air == old @air
   claim @shakes == old @shakes + [Shake { tick: @air.tick, amount }]
   claim @tally.released == old @tally.released + count
-  claim @tally.points == old @tally.points and @distances == old @distances
+  claim @points == old @points and @distances == old @distances
   claim if old @shakes.is_empty() and amount == :full {
     @trial.size == count and @trial_aloft() == count
   } else {
@@ -106,8 +112,7 @@ pub fn Flock.step(edit self) -> List<Ending> {
   claim @air == Air { ..old @air, tick: old @next_tick() }
   claim @tally.released == old @tally.released
   claim @handful_from == old @handful_from and @handful_to == old @handful_to
-  claim @tally.points
-    == old @tally.points + result.sum(it => tally.points_for(it, @entry.design.kernel))
+  claim @points == old @points + result.sum(it => points_for(it, @entry.design.kernel))
   claim @tally.has_counted(result, old @tally)
   claim @distances.has_counted(result, old @distances)
 
@@ -151,7 +156,8 @@ pub fn Flock.step(edit self) -> List<Ending> {
     ending = @seeds[index].step(air) else continue
     number = @seeds.swap_remove(index).number
     if number < @trial.size { @trial[number] = ending }
-    @tally.settle(ending, @entry.design.kernel)
+    @tally.settle(ending)
+    @points += points_for(ending, @entry.design.kernel)
     @distances.add(ending)
     endings.push(ending)
   }

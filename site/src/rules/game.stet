@@ -374,7 +374,7 @@ spec fn Game.has_begun_round(self, lineup: [Entry], earlier: Game) -> Bool {
     and (every at, hung in @snags {
       identical(hung, earlier.snags[at].filter(snag => @carpet.has_layer_for(snag.entry)))
     })
-    and every flock in @contest.flocks { flock.tally.points == 0 }
+    and every flock in @contest.flocks { flock.points == 0 }
 }
 
 // The `earlier` round's designs have opened a new one in the same recording, with a full shake.
@@ -382,7 +382,7 @@ spec fn Game.has_begun_again(self, earlier: Game) -> Bool {
   @contest.air == Air { ..earlier.contest.air, tick: 0 }
     and @contest.lineup() == earlier.contest.lineup()
     and @contest.shakes == [Shake { tick: 0, amount: :full }]
-    and every flock in @contest.flocks { flock.tally.points == 0 }
+    and every flock in @contest.flocks { flock.points == 0 }
 }
 
 // That many seeds of each of the four designs have joined the seeds that were aloft `earlier`.

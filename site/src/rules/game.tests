@@ -65,7 +65,7 @@ test "a design that's nudged and put back is the same design, and its round goes
   expect game.bench.entry(3).hue == :violet and not game.has_new_designs()
 
   game.shake()
-  expect shaken_at(game) == [0, 15 * 60] and game.contest.flocks[3].tally.points > 0
+  expect shaken_at(game) == [0, 15 * 60] and game.contest.flocks[3].points > 0
 }
 
 test "going back to an earlier design adds to the carpet that it had" {
@@ -112,12 +112,12 @@ test "another recording starts the scores again, and keeps the carpet" {
   var game = Game(10)
   run_for(edit game, 15)
   painted = game.carpet
-  expect paint_of(game, :violet) > 0 and game.contest.flocks[3].tally.points > 0
+  expect paint_of(game, :violet) > 0 and game.contest.flocks[3].points > 0
 
   game.play(:evening)
   expect game.carpet == painted
   expect game.contest.air == Air { recording: :evening, tick: 0 } and shaken_at(game) == [0]
-  expect game.contest.flocks.map(flock => flock.tally.points) == [0, 0, 0, 0]
+  expect game.contest.flocks.map(flock => flock.points) == [0, 0, 0, 0]
 }
 
 test "a changed design faces the recording that was chosen, from its start" {
@@ -305,7 +305,7 @@ test "whatever a child does, each design fares as its copies would have done alo
       none
     })
 
-    expect tally.points == design.kernel * multipliers.sum()
+    expect flock.points == design.kernel * multipliers.sum()
     expect tally.sunlit == multipliers.count(it => it > 0)
     expect tally.shaded == multipliers.count(it => it == 0)
     expect tally.caught == endings.count(it => it is some(:caught(_, _)))
@@ -366,7 +366,7 @@ test "a new design three seconds in adds a second shake to the carpet, just like
 
   wait_for_all(edit game)
   expect carpet_of(game, :morning) == [882, 1088, 1686, 1948, 814, 0, 0, 0]
-  expect game.contest.flocks[0].tally.points == 6450
+  expect game.contest.flocks[0].points == 6450
 }
 
 test "the ninth design warns, then rakes its color from every recording's carpet and trees, and no other" {
@@ -402,7 +402,7 @@ test "a ninth design's handful rakes paint as a full shake would, and the old re
 
   drop_handful(edit game, Design(5, 0))
   expect game.carpet.owners[Int(Hue.poppy)] == Design(5, 0) and paint_of(game, :poppy) == 10
-  expect game.contest.flocks[0].tally.points == 60
+  expect game.contest.flocks[0].points == 60
   expect game.contest.trial_of(Design(5, 0), :morning) == :untried
   expect not game.carpet.owners.has(Design(10, 0))
   expect game.contest.trial_of(Design(10, 0), :morning).score()?.points == 3680

@@ -8,7 +8,7 @@ import ./wind { Recording }
 
 fn released_in(game: Game) -> List<Int> { game.contest.flocks.map(flock => flock.tally.released) }
 
-fn points_in(game: Game) -> List<Int> { game.contest.flocks.map(flock => flock.tally.points) }
+fn points_in(game: Game) -> List<Int> { game.contest.flocks.map(flock => flock.points) }
 
 // All the seeds so far, and then those in the sun, in the shade, in trees, gone and flying.
 fn count_of(game: Game) -> List<Int> {

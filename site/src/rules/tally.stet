@@ -1,38 +1,6 @@
-// The count of where seeds have gone, and of what they've scored.
-import ./design { Share }
-import ./forest { Column }
+// The count of where seeds have gone.
+import ./forest
 import ./seed { Ending }
-
-// A seedling does better far from its mother, so distant sunlight multiplies the score.
-pub fn worth(column: Column) -> Int {
-  spec away = (column / forest.columns_per_meter - forest.mother.x).abs()
-  claim result == (if away >= 100 { 5 } else if away >= 50 { 3 } else { 1 })
-
-  match forest.meters_from_mother(column) {
-    0..=49 => 1
-    50..=99 => 3
-    else => 5
-  }
-}
-
-// The kernel feeds the seedling, so a larger one scores more.
-pub fn points_for(ending: Ending, kernel: Share) -> Int {
-  claim if ending is :landed(spot) and forest.is_sunlit(spot.column) {
-    result == kernel * worth(spot.column) and result >= kernel
-  } else {
-    result == 0
-  }
-
-  // Falling straight down beside a trunk is never rewarded.
-  claim if ending is :landed(spot) and result > 0 {
-    every tree in forest.trees { tree.x != spot.column / forest.columns_per_meter }
-  }
-
-  match ending {
-    :landed(spot) if forest.is_sunlit(spot.column) => kernel * worth(spot.column)
-    else => 0
-  }
-}
 
 // `aloft` includes the seeds that have been shaken, and are still working loose.
 pub type Tally {
@@ -42,37 +10,33 @@ pub type Tally {
   pub readonly shaded: Size = 0,
   pub readonly caught: Size = 0,
   pub readonly blown_away: Size = 0,
-  pub readonly points: Int = 0,
 }
   claim @released == @aloft + @sunlit + @shaded + @caught + @blown_away
-  claim @points >= @sunlit and (@sunlit > 0 or @points == 0)
 
 pub fn Tally.new() -> Tally {
-  claim result.released == 0 and result.points == 0
+  claim result.released == 0
 
   Tally {}
 }
 
 pub fn Tally.release(edit self, count: Size) {
   claim @released == old @released + count and @aloft == old @aloft + count
-  claim @points == old @points and @sunlit == old @sunlit and @shaded == old @shaded
+  claim @sunlit == old @sunlit and @shaded == old @shaded
   claim @caught == old @caught and @blown_away == old @blown_away
 
   @released += count
   @aloft += count
 }
 
-pub fn Tally.settle(edit self, ending: Ending, kernel: Share) {
+pub fn Tally.settle(edit self, ending: Ending) {
   proved require @aloft > 0
   spec is_sunny = ending is :landed(spot) and forest.is_sunlit(spot.column)
   claim @released == old @released and @aloft == old @aloft - 1
   claim @sunlit == old @sunlit + one_if(is_sunny)
   claim @caught == old @caught + one_if(ending is :caught(_, _))
   claim @blown_away == old @blown_away + one_if(ending is :blown_away(_))
-  claim @points == old @points + points_for(ending, kernel)
 
   @aloft -= 1
-  @points += points_for(ending, kernel)
   match ending {
     :landed(spot) if forest.is_sunlit(spot.column) => @sunlit += 1
     :landed(_) => @shaded += 1

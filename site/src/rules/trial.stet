@@ -3,8 +3,8 @@
 import ./design { Design, Share }
 import ./distances { Distances, Reach }
 import ./flock { journey }
+import ./scoring
 import ./seed { Ending }
-import ./tally
 import ./wind { Air, Recording }
 
 // A trial's result.
@@ -31,9 +31,9 @@ pub fn Score.new(endings: [Ending?], kernel: Share) -> Score {
 }
 
 fn points_for(ending: Ending?, kernel: Share) -> Int {
-  claim if ending is some(end) { result == tally.points_for(end, kernel) }
+  claim if ending is some(end) { result == scoring.points_for(end, kernel) }
 
-  if ending is some(end) { tally.points_for(end, kernel) } else { 0 }
+  if ending is some(end) { scoring.points_for(end, kernel) } else { 0 }
 }
 
 // It's the score of the design's first `count` copies, each flown alone from the recording's start.

@@ -29,7 +29,7 @@ test "a trial scores what the scoreboard shows for one shake, however many shake
 
   expect thrice.trial_aloft() == 0
   expect Score(thrice.trial, 20 - wing) == Score {
-    points: once.tally.points,
+    points: once.points,
     usual: once.distances.usual(),
     longest: once.distances.longest(),
   }

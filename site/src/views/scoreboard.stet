@@ -34,7 +34,7 @@ fn Standing.new(progress: Progress) -> Standing {
     usual: progress.usual,
     longest: reach_in_words(longest),
     longest_rank: longest?.rank(),
-    points: tally.points,
+    points: progress.points,
   }
 }
 

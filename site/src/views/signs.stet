@@ -4,11 +4,11 @@ import shading { vec2 }
 import ../lookout
 import ../quarry
 import ../rules/forest { mother }
-import ../rules/tally
+import ../rules/scoring
 
 pub view Signs() {
   for clearing in forest.clearings key clearing.from {
-    worth = tally.worth(clearing.from * forest.columns_per_meter)
+    worth = scoring.worth(clearing.from * forest.columns_per_meter)
     <Sign class="worth" x={F32(clearing.from + clearing.to) / 2 - 4} y={6}>"×{worth}"</Sign>
   }
   for x in mother.x % 20..forest.width by 20 {
