@@ -29,6 +29,7 @@ pub type Contest {
   // Each design has had the same number of seeds, released at the same moments of the recording.
   claim every flock in @flocks {
     flock.shakes == @shakes
+      and flock.seeds_per_shake == @seeds_per_shake
       and flock.tally.released == @shakes.sum(it => it.amount.count(@seeds_per_shake))
   }
 
@@ -81,7 +82,8 @@ pub fn Contest.begin_round(edit self, lineup: [Entry], recording: Recording) {
   claim @shakes.is_empty() and @seeds_per_shake == old @seeds_per_shake
   claim identical(@stragglers, old @stragglers + old @flocks)
 
-  @stragglers.append(replace(edit @flocks, lineup.map(entry => Flock(entry, recording))))
+  fresh = lineup.map(entry => Flock(entry, recording, @seeds_per_shake))
+  @stragglers.append(replace(edit @flocks, fresh))
   @air = Air { recording, tick: 0 }
   @shakes = []
   @age = 0
@@ -111,10 +113,9 @@ pub fn Contest.shake(edit self, amount: Amount = :full) {
         or any flock in @flocks { flock.entry.design == design })
   }
 
-  count = amount.count(@seeds_per_shake)
-  for edit flock in @flocks { flock.release(count, amount: amount) }
+  for edit flock in @flocks { flock.release(amount) }
   for slot, flock in @flocks { @notebook.note_release(slot, flock.entry.design) }
-  @ledger.release(@flocks.size * count)
+  @ledger.release(@flocks.size * amount.count(@seeds_per_shake))
   @shakes.push(Shake { tick: @air.tick, amount })
 }
 
@@ -226,6 +227,7 @@ fn step_all(edit flocks: [Flock]) -> List<Arrival> {
     flock.entry == (old flocks)[index].entry
       and flock.air == Air { ..(old flocks)[index].air, tick: (old flocks)[index].next_tick() }
       and flock.shakes == (old flocks)[index].shakes
+      and flock.seeds_per_shake == (old flocks)[index].seeds_per_shake
       and flock.trial.size == (old flocks)[index].trial.size
       and flock.tally.released == (old flocks)[index].tally.released
   }

@@ -14,6 +14,7 @@ import ./wind { Air, Recording }
 pub type Flock {
   pub readonly entry: Entry,
   pub readonly air: Air,
+  pub readonly seeds_per_shake: Size,
   pub readonly seeds: List<Seed> = [],
   pub readonly tally: Tally = Tally(),
   pub readonly points: Int = 0,
@@ -59,27 +60,28 @@ pub type Flock {
     ending is none or identical(ending, journey(@entry.design, number, @air).ending)
   }
 
-pub fn Flock.new(entry: Entry, recording: Recording) -> Flock {
+pub fn Flock.new(entry: Entry, recording: Recording, seeds_per_shake: Size) -> Flock {
   claim result.tally == Tally() and result.points == 0
   claim every number: Int { not result.is_in_latest_handful(number) }
 
-  Flock { entry, air: Air { recording, tick: 0 } }
+  Flock { entry, air: Air { recording, tick: 0 }, seeds_per_shake }
 }
 
 // Seeds are numbered in the order of their release, so each shake has new ones.
-pub fn Flock.release(edit self, count: Size, amount: Amount = :full) {
-  claim @entry == old @entry and @air == old @air
+pub fn Flock.release(edit self, amount: Amount) {
+  spec added = amount.count(old @seeds_per_shake)
+  claim @entry == old @entry and @air == old @air and @seeds_per_shake == old @seeds_per_shake
   claim @shakes == old @shakes + [Shake { tick: @air.tick, amount }]
-  claim @tally.released == old @tally.released + count
+  claim @tally.released == old @tally.released + added
   claim @points == old @points and @distances == old @distances
   claim if old @shakes.is_empty() and amount == :full {
-    @trial.size == count and @trial_aloft() == count
+    @trial.size == added and @trial_aloft() == added
   } else {
     identical(@trial, old @trial)
   }
 
   claim identical(@seeds[..old @seeds.size], old @seeds)
-  claim every k in 0..count {
+  claim every k in 0..added {
     identical(@seeds[old @seeds.size + k], Seed(@entry.design, old @tally.released + k))
   }
 
@@ -93,7 +95,7 @@ pub fn Flock.release(edit self, count: Size, amount: Amount = :full) {
       })
   }
 
-  (design, first) = (@entry.design, @tally.released)
+  (design, first, count) = (@entry.design, @tally.released, amount.count(@seeds_per_shake))
   @seeds.append(List.filled_by(count, k => Seed(design, first + k)))
   @tally.release(count)
   if @shakes.is_empty() and amount == :full { @trial = List.filled(count, none) }
@@ -110,7 +112,7 @@ pub fn Flock.step(edit self) -> List<Ending> {
   claim @seeds.size + result.size == old @seeds.size
   claim @entry == old @entry and @shakes == old @shakes and @trial.size == old @trial.size
   claim @air == Air { ..old @air, tick: old @next_tick() }
-  claim @tally.released == old @tally.released
+  claim @tally.released == old @tally.released and @seeds_per_shake == old @seeds_per_shake
   claim @handful_from == old @handful_from and @handful_to == old @handful_to
   claim @points == old @points + result.sum(it => points_for(it, @entry.design.kernel))
   claim @tally.has_counted(result, old @tally)

@@ -1,8 +1,9 @@
 import ./design { Design }
 
 test "every seed of a flock comes to one ending" {
-  var flock = Flock(Entry { hue: :gold, design: Design(12, 6) }, :morning), endings = List<Ending>()
-  flock.release(60)
+  var flock = Flock(Entry { hue: :gold, design: Design(12, 6) }, :morning, 60)
+  var endings = List<Ending>()
+  flock.release(:full)
   for _ in 0..90 * 60 { endings.append(flock.step()) }
 
   counted = flock.tally
@@ -15,12 +16,11 @@ test "every seed of a flock comes to one ending" {
 
 test "each shake releases new copies, even when the earlier ones have all come down" {
   design = Design(4, 3)
-  var flock = Flock(Entry { hue: :gold, design }, :morning)
-  flock.release(2)
-  flock.release(3)
+  var flock = Flock(Entry { hue: :gold, design }, :morning, 2)
+  for amount in [Amount.full, Amount.handful, Amount.full] { flock.release(amount) }
   expect flock.seeds == [0, 1, 2, 3, 4].map(number => Seed(design, number))
 
   for _ in 0..30 * 60 { _ = flock.step() }
-  flock.release(2)
+  flock.release(:full)
   expect flock.seeds == [Seed(design, 5), Seed(design, 6)]
 }

@@ -13,13 +13,13 @@ test "a trial scores what the scoreboard shows for one shake, however many shake
   gaps: (Ticks, Ticks),
 ) {
   set_time_limit(5m)
-  var once = Flock(Entry { hue: :gold, design: Design(wing, balance) }, recording)
-  once.release(4)
+  var once = Flock(Entry { hue: :gold, design: Design(wing, balance) }, recording, 4)
+  once.release(:full)
 
   var thrice = copy once
   for gap in [gaps.0, gaps.1] {
     for _ in 0..gap { (_, _) = (once.step(), thrice.step()) }
-    thrice.release(4)
+    thrice.release(:full)
   }
 
   while not once.seeds.is_empty() {
