@@ -29,15 +29,14 @@ pub fn pull_back() { @gaze = :returning }
 
 pub fn follow(quarry: Quarry) { @gaze = :following(quarry) }
 
-// Finds the seed that's being followed, unless it has come down or a new round has rewound the
-// clock. This is apart from `keep_up`, since a function that changes a var would get a copy of
-// every seed.
+// Finds the seed that's being followed, unless it has come down or a new round has begun. This is
+// apart from `keep_up`, since a function that changes a var would get a copy of every seed.
 pub fn sighting(latest: Contest) -> Quarry? {
   :following(quarry) = @gaze else return none
-  if latest.air.tick < quarry.tick { return none }
+  if latest.round_number != quarry.round_number { return none }
   copies = try latest.flocks.first_where(it => it.entry == quarry.entry)
   seed = try copies.seeds.first_where(it => it.number == quarry.seed.number)
-  Quarry { ..quarry, seed, tick: latest.air.tick }
+  Quarry { ..quarry, seed }
 }
 
 pub fn keep_up(seen: Quarry?, aspect: F32, seconds: F32) {

@@ -6,8 +6,8 @@ import ./rules/entry { Entry }
 import ./rules/game { Game }
 import ./rules/seed { Seed }
 
-// `seed` is as it was last seen, at this `tick`.
-pub data Quarry { entry: Entry, seed: Seed, tick: Int }
+// `seed` is as it was last seen, and its number only means that seed in this round.
+pub data Quarry { entry: Entry, seed: Seed, round_number: Int }
 
 // The ring round the seed has this radius, as a part of the picture's height.
 pub const ring_radius: F32 = 0.065
@@ -33,5 +33,5 @@ pub fn pick(game: Game, slot: Slot) -> Quarry? {
   if copies.entry != game.bench.entry(slot) { return none }
   tracers = copies.seeds.filter(seed => trails.is_tracer(copies, seed))
   best = try tracers.max_by(seed => seed.motion.at.y + F64(seed.lane))
-  Quarry { entry: copies.entry, seed: best, tick: game.contest.air.tick }
+  Quarry { entry: copies.entry, seed: best, round_number: game.contest.round_number }
 }

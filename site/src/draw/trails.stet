@@ -30,14 +30,22 @@ pub fn place_of(flying: Seed) -> Vec2 { project(flying.motion.at.to_f32(), F32(f
 // A short piece of a ribbon. It has no color of its own, since its seed may turn gray.
 data Link { entry: Entry, recording: Recording, from: Vec2, to: Vec2, opacity: F32 = 1 }
 
-// `tips` has where each tracer was when the round had this `age`, by its hue and number.
-pub type Trails { links: List<Link> = [], tips: Map<(Hue, Int), Vec2> = Map(), age: Int = 0 }
+// `tips` has where each tracer was when that round had this `age`, by its hue and number.
+pub type Trails {
+  links: List<Link> = [],
+  tips: Map<(Hue, Int), Vec2> = Map(),
+  round_number: Int = 0,
+  age: Int = 0,
+}
 
 pub fn Trails.new() -> Trails { Trails {} }
 
 pub fn Trails.follow(edit self, latest: Contest) {
-  // A new round rewinds the clock, and uses the seeds' numbers again.
-  if latest.age < @age { (@tips, @age) = (Map(), 0) }
+  // A new round uses the seeds' numbers again.
+  if latest.round_number != @round_number {
+    (@tips, @round_number, @age) = (Map(), latest.round_number, 0)
+  }
+
   if latest.age < @age + ticks_per_stroke { return }
   @age = latest.age
 

@@ -13,11 +13,13 @@ import ./wind { Air, Recording }
 
 pub data Arrival { entry: Entry, recording: Recording, ending: Ending }
 
-// `shakes` has each shake of this round, and `age` counts the round's ticks, even those when
-// the tape was held. `stragglers` are flocks of earlier rounds that still have seeds aloft, and
-// `ledger` counts the seeds of every round.
+// `round_number` goes up with each new round, which is how to notice one. `shakes` has each shake
+// of this round, and `age` counts the round's ticks, even those when the tape was held.
+// `stragglers` are flocks of earlier rounds that still have seeds aloft, and `ledger` counts the
+// seeds of every round.
 pub type Contest {
   pub readonly seeds_per_shake: Size,
+  pub readonly round_number: Int = 0,
   pub readonly air: Air = Air { recording: :morning, tick: 0 },
   pub readonly shakes: List<Shake> = [],
   pub readonly age: Int = 0,
@@ -54,6 +56,7 @@ pub type Contest {
   }
 
   claim every pub method { @has_trials_of(old self) }
+  claim every pub method except [begin_round] { @round_number == old @round_number }
 
 fn count_aloft(flock: Flock) -> Int { flock.seeds.size }
 
@@ -73,7 +76,7 @@ pub fn Contest.has_had_only_handfuls(self) -> Bool {
 // that are aloft go on in the air that they have.
 pub fn Contest.begin_round(edit self, lineup: [Entry], recording: Recording) {
   claim @air == Air { recording, tick: 0 } and @lineup() == lineup
-  claim @ledger == old @ledger
+  claim @round_number == old @round_number + 1 and @ledger == old @ledger
   claim every flock in @flocks { flock.tally == Tally() and flock.points == 0 }
   claim every flock in @flocks {
     every number: Int { not flock.is_in_latest_handful(number) }
@@ -84,6 +87,7 @@ pub fn Contest.begin_round(edit self, lineup: [Entry], recording: Recording) {
 
   fresh = lineup.map(entry => Flock(entry, recording, @seeds_per_shake))
   @stragglers.append(replace(edit @flocks, fresh))
+  @round_number += 1
   @air = Air { recording, tick: 0 }
   @shakes = []
   @age = 0
