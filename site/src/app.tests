@@ -353,7 +353,7 @@ test "ribbons trail the gliders, caught seeds stay in the leaves, and more ripen
       looks_like(color_in_lane(tab, snag.at.x, snag.at.y, snag.lane), snag.entry.hue)
     })
 
-  for slot, entry in game.bench.lineup() {
+  for slot, entry in game.bench.entries {
     twigs = List.filled_by(10, k => seed.twig(slot * 22 + k))
     expect twigs.count(at => looks_like(color_in_lane(tab, at.x, at.y, 3), entry.hue)) > 5
   }

@@ -61,8 +61,7 @@ task animate {
 
 pub var summary = Report(@game)
 pub var slot: Slot = 0
-pub live lineup = @summary.lineup
-pub live chosen = @lineup[@slot]
+pub live chosen = @summary.on_bench[@slot]
 
 fn publish() { @summary = Report(@game) }
 

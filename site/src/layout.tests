@@ -111,7 +111,9 @@ fn fits_across(tab: BrowserTab, width: Int) -> Bool {
   boxes = tab.bounding_boxes(css(".dock :is(th, td, button, input, select, output)"))
   boxes.all(box => box.x >= 0.0 and box.x + box.width <= F64(width))
     and not tab.overflows_horizontally(
-      css("html, .dock, .board > * > *, tbody tr > *, .seed, .dock button, output, [role=tablist]")
+      css(
+        "html, .dock, .board > * > *, tbody tr > *, .design, .dock button, output, [role=tablist]"
+      )
     )
 }
 

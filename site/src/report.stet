@@ -13,10 +13,10 @@ import ./verdict { Verdict }
 
 pub data Progress { hue: Hue, tally: Tally, points: Int, usual: Int?, longest: Reach? }
 
-// `lineup`, `can_follow` and `verdicts` are about what's on the bench, and `round` is how the
+// `on_bench`, `can_follow` and `verdicts` have one for each tab, and `round` is how the
 // designs that last flew are doing. `rows` are the notebook's.
 pub data Report {
-  lineup: List<Entry>,
+  on_bench: List<Entry>,
   can_follow: List<Bool>,
   verdicts: List<Verdict>,
   round: List<Progress>,
@@ -31,11 +31,11 @@ pub data Report {
 }
 
 pub fn Report.new(game: Game) -> Report {
-  claim result.lineup == game.bench.lineup() and result.ledger == game.contest.ledger
+  claim result.on_bench == game.bench.entries and result.ledger == game.contest.ledger
   claim result.recording == game.contest.air.recording and result.can_shake == game.can_shake()
   claim result.has_new_designs == game.has_new_designs()
     and result.keeps_shaking == game.keeps_shaking
-  claim result.hues_to_rake == game.carpet.hues_to_rake(game.bench.lineup())
+  claim result.hues_to_rake == game.carpet.hues_to_rake(game.bench.entries)
   claim every slot: Slot {
     result.can_follow[slot] == (quarry.pick(game, slot) is not none)
   }
@@ -53,7 +53,7 @@ pub fn Report.new(game: Game) -> Report {
   }
 
   Report {
-    lineup: game.bench.lineup(),
+    on_bench: game.bench.entries,
     can_follow: List.filled_by(bench.slot_count, slot => quarry.pick(game, slot) is not none),
     verdicts: List.filled_by(bench.slot_count, slot => Verdict(game, slot)),
     round: game.contest.flocks.map(copies => Progress {

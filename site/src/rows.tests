@@ -122,7 +122,7 @@ test "a design that flies from two tabs has one row, with both colors" {
   wait_for_all(edit game)
   try_out(edit game, [Design(10, 1)])
   try_out(edit game, [Design(10, 0), Design(10, 0)])
-  expect game.bench.lineup()[..2].map(entry => entry.hue) == [:poppy, :snow]
+  expect game.bench.entries[..2].map(entry => entry.hue) == [:poppy, :snow]
   row = row_for(game, Design(10, 0))
   expect rows_of(game).size == 5 and row.hues == [:poppy, :snow] and row.points_in(0) == 3680
 }

@@ -15,14 +15,14 @@ import ./scene { Light, Scene, light_of }
 import ./seeds { Swarm }
 import ./strokes
 import ./trails { Trails }
-import ./trees { Figure }
+import ./trees { DrawnTree }
 import ./wisps
 
 // An F32 would get too coarse to animate with after some hours, so the shaders' clock starts over.
 const clock_period = 3600.0
 
 pub type Picture {
-  figures: List<Figure>,
+  drawn_trees: List<DrawnTree>,
   meadow: Meadow,
   trails: Trails = Trails(),
   light: Light,
@@ -31,9 +31,9 @@ pub type Picture {
 }
 
 pub fn Picture.new(game: Game) -> Picture {
-  figures = forest.trees.sorted_by(tree => tree.lane).map(tree => Figure(tree))
+  drawn_trees = forest.trees.sorted_by(tree => tree.lane).map(tree => DrawnTree(tree))
   recording = game.contest.air.recording
-  Picture { figures, meadow: Meadow(recording), light: light_of(recording) }
+  Picture { drawn_trees, meadow: Meadow(recording), light: light_of(recording) }
 }
 
 // Keeps up with the game, which has just moved on by this long.
@@ -86,11 +86,11 @@ pub fn Picture.draw(
 fn Picture.draw_lanes(self, edit pass: RenderPass, scene: Scene, game: Game) {
   swarm = Swarm(game, scene)
   var drawn_to: F32 = 0
-  for figure in @figures {
-    lane = F32(figure.tree.lane)
+  for drawn in @drawn_trees {
+    lane = F32(drawn.tree.lane)
     if lane > drawn_to { @draw_slice(edit pass, scene, swarm, drawn_to, lane) }
     drawn_to = lane
-    figure.draw(edit pass, scene, bend_of(figure.tree, game))
+    drawn.draw(edit pass, scene, bend_of(drawn.tree, game))
   }
 
   @draw_slice(edit pass, scene, swarm, drawn_to, F32(forest.lane_count))

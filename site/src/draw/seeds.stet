@@ -39,7 +39,7 @@ pub type Swarm { looks: gpu.Buffer<Look>, sprites: gpu.Buffer<Sprite> }
 
 pub fn Swarm.new(game: Game, scene: Scene) -> Swarm {
   var kinds = List<Kind>(), sprites = List<Sprite>()
-  for slot, entry in game.bench.lineup() {
+  for slot, entry in game.bench.entries {
     look = find_or_add(edit kinds, (entry.design, entry.hue))
     for k in 0..ripe_per_design {
       sprites.push(ripening(slot * ripe_per_design + k, look, scene))

@@ -15,9 +15,9 @@ data Limb { from: Vec2, to: Vec2, from_radius: F32, to_radius: F32 }
 // `exposure` is how much sun reaches the leaf, from 0.0 to 1.0.
 data Leaf { at: Vec2, size: Vec2, angle: F32, color: Rgb, exposure: F32 }
 
-pub type Figure { pub readonly tree: Tree, limbs: gpu.Buffer<Limb>, leaves: gpu.Buffer<Leaf> }
+pub type DrawnTree { pub readonly tree: Tree, limbs: gpu.Buffer<Limb>, leaves: gpu.Buffer<Leaf> }
 
-pub fn Figure.new(tree: Tree) -> Figure {
+pub fn DrawnTree.new(tree: Tree) -> DrawnTree {
   clumps = crowns.clumps_of(tree)
   var limbs = List<Limb>(), leaves = List<Leaf>()
   for clump in clumps {
@@ -30,7 +30,7 @@ pub fn Figure.new(tree: Tree) -> Figure {
 
   // The brightest leaves are drawn last, as they're on the outside.
   leaves.sort_by(leaf => leaf.exposure)
-  Figure { tree, limbs: gpu.Buffer.of(limbs + [trunk(tree)]), leaves: gpu.Buffer.of(leaves) }
+  DrawnTree { tree, limbs: gpu.Buffer.of(limbs + [trunk(tree)]), leaves: gpu.Buffer.of(leaves) }
 }
 
 fn trunk(tree: Tree) -> Limb {
@@ -90,7 +90,7 @@ fn Leaf.new(tree: Tree, clump: Clump, luck: Int) -> Leaf {
 }
 
 // `bend` is how many meters the top of the tree leans to the right.
-pub fn Figure.draw(self, edit pass: RenderPass, scene: Scene, bend: F32) {
+pub fn DrawnTree.draw(self, edit pass: RenderPass, scene: Scene, bend: F32) {
   pose = Pose { lane: F32(@tree.lane), slope: bend / F32(@tree.height) }
   is_birch = @tree.kind == :birch
   pass.draw_quads(

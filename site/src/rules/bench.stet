@@ -6,7 +6,8 @@ pub const slot_count = 4
 
 pub type Slot = Int where 0 <= it < slot_count
 
-pub type Bench { entries: List<Entry> }
+// `entries` has one for each slot.
+pub type Bench { pub readonly entries: List<Entry> }
   claim @entries.size == slot_count
   claim every later in 0..@entries.size {
     every earlier in 0..later { @entries[earlier].hue != @entries[later].hue }
@@ -24,15 +25,6 @@ pub fn Bench.new() -> Bench {
 }
 
 pub fn Bench.entry(self, slot: Slot) -> Entry { @entries[slot] }
-
-pub fn Bench.lineup(self) -> List<Entry> {
-  claim result.size == slot_count and every slot in 0..slot_count { result[slot] == @entry(slot) }
-  claim every later in 0..result.size {
-    every earlier in 0..later { result[earlier].hue != result[later].hue }
-  }
-
-  @entries
-}
 
 // A color is free for one design if none of the other three has it.
 pub fn Bench.is_free(self, hue: Hue, slot: Slot) -> Bool {

@@ -50,15 +50,15 @@ pub fn Carpet.counts_in(self, recording: Recording) -> [u32] {
 
 pub fn Carpet.has_layer_for(self, entry: Entry) -> Bool { @owners[Int(entry.hue)] == entry.design }
 
-// The colors that this lineup would take from other designs, in its order.
-pub fn Carpet.hues_to_rake(self, lineup: [Entry]) -> List<Hue> {
+// The colors that these entries would take from other designs, in their order.
+pub fn Carpet.hues_to_rake(self, entries: [Entry]) -> List<Hue> {
   claim every hue: Hue {
-    result.has(hue) == any entry in lineup {
+    result.has(hue) == any entry in entries {
       entry.hue == hue and @owners[Int(hue)] is some(owner) and owner != entry.design
     }
   }
 
-  lineup
+  entries
     .filter(entry => @owners[Int(entry.hue)] is not none and not @has_layer_for(entry))
     .map(entry => entry.hue)
 }
@@ -83,22 +83,22 @@ pub fn Carpet.assign(edit self, entry: Entry) {
   }
 }
 
-pub fn Carpet.assign_all(edit self, lineup: [Entry]) {
-  proved require every one in lineup {
-    every other in lineup { one.hue != other.hue or one == other }
+pub fn Carpet.assign_all(edit self, entries: [Entry]) {
+  proved require every one in entries {
+    every other in entries { one.hue != other.hue or one == other }
   }
 
-  claim @is_ready_for(lineup, old self)
+  claim @is_ready_for(entries, old self)
 
-  for entry in lineup { @assign(entry) }
+  for entry in entries { @assign(entry) }
 }
 
-// This is the `earlier` carpet with a layer for each of the lineup. The colors that had to change
+// This is the `earlier` carpet with a layer for each of the entries. The colors that had to change
 // hands for that are bare, and all the others are as they were.
-pub spec fn Carpet.is_ready_for(self, lineup: [Entry], earlier: Carpet) -> Bool {
-  (every entry in lineup { @has_layer_for(entry) })
+pub spec fn Carpet.is_ready_for(self, entries: [Entry], earlier: Carpet) -> Bool {
+  (every entry in entries { @has_layer_for(entry) })
     and (every layer in 0..layer_count {
-      @owners[layer] == earlier.owners[layer] or any entry in lineup { Int(entry.hue) == layer }
+      @owners[layer] == earlier.owners[layer] or any entry in entries { Int(entry.hue) == layer }
     })
     and every index in 0..total_fleck_count {
       is_kept = @owners[index % layer_count] == earlier.owners[index % layer_count]

@@ -64,6 +64,7 @@ pub fn Contest.new(seeds_per_shake: Size) -> Contest {
   Contest { seeds_per_shake, notebook: Notebook(seeds_per_shake) }
 }
 
+// The round's designs, which stay as they flew while others are shaped on the bench.
 pub fn Contest.lineup(self) -> List<Entry> { @flocks.map(flock => flock.entry) }
 
 pub fn Contest.has_had_only_handfuls(self) -> Bool {

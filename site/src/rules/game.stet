@@ -82,7 +82,7 @@ pub type Game {
   // Nor does any go without a warning.
   claim every pub method {
     every index, count in @carpet.counts {
-      count >= (old @carpet.counts)[index] or any hue in old @carpet.hues_to_rake(@bench.lineup()) {
+      count >= (old @carpet.counts)[index] or any hue in old @carpet.hues_to_rake(@bench.entries) {
         Int(hue) == index % carpet.layer_count
       }
     }
@@ -96,10 +96,10 @@ pub fn Game.new(seeds_per_shake: Size = 1000) -> Game {
 
   bench = Bench()
   var contest = Contest(seeds_per_shake), carpet = Carpet()
-  contest.begin_round(bench.lineup(), :morning)
-  carpet.assign_all(bench.lineup())
+  contest.begin_round(bench.entries, :morning)
+  carpet.assign_all(bench.entries)
 
-  var game = Game { bench, contest, carpet, spares: left_by(bench.lineup(), Hue.all) }
+  var game = Game { bench, contest, carpet, spares: left_by(bench.entries, Hue.all) }
   game.shake()
   game
 }
@@ -168,14 +168,14 @@ fn left_by(lineup: [Entry], hues: [Hue]) -> List<Hue> {
 pub fn Game.has_new_designs(self) -> Bool {
   claim result == (count_in_round(@bench, @contest.lineup()) < 4)
 
-  @bench.lineup() != @contest.lineup()
+  @bench.entries != @contest.lineup()
 }
 
 // The colors that the next shake would take from earlier designs, in the bench's order.
 pub fn Game.hues_to_rake(self) -> List<Hue> {
   claim result.is_empty() or @has_new_designs()
 
-  @carpet.hues_to_rake(@bench.lineup())
+  @carpet.hues_to_rake(@bench.entries)
 }
 
 pub fn Game.can_shake(self) -> Bool {
@@ -200,7 +200,7 @@ pub fn Game.shake(edit self, amount: Amount = :full) {
 
   // A changed design starts a round.
   claim if old @can_shake() and old @has_new_designs() {
-    @has_begun_round(@bench.lineup(), old self) and @contest.shakes == [Shake { tick: 0, amount }]
+    @has_begun_round(@bench.entries, old self) and @contest.shakes == [Shake { tick: 0, amount }]
   }
 
   // So does a full shake after only handfuls. Otherwise this round goes on. Neither costs paint.
@@ -238,7 +238,7 @@ pub fn Game.play(edit self, recording: Recording) {
   claim if recording == old @contest.air.recording {
     identical(self, old self)
   } else if old @can_shake() {
-    @has_begun_round(@bench.lineup(), old self)
+    @has_begun_round(@bench.entries, old self)
       and @has_released(@contest.seeds_per_shake, old self)
       and @contest.shakes == [Shake { tick: 0, amount: :full }]
   } else {
@@ -260,7 +260,7 @@ pub fn Game.play(edit self, recording: Recording) {
 }
 
 fn Game.begin_round(edit self, recording: Recording) {
-  claim @has_begun_round(@bench.lineup(), old self)
+  claim @has_begun_round(@bench.entries, old self)
     and @has_settings_of(old self)
     and @has_released(0, old self)
   claim @contest.air.recording == recording and @contest.shakes.is_empty()
@@ -279,10 +279,10 @@ fn Game.begin_round(edit self, recording: Recording) {
 
   // The colors that it retires wait behind those that were spare already.
   claim @spares == (old @spares + old @contest.lineup().map(entry => entry.hue)).filter(
-    hue => not has_hue(@bench.lineup(), hue)
+    hue => not has_hue(@bench.entries, hue)
   )
 
-  lineup = @bench.lineup()
+  lineup = @bench.entries
   @spares = left_by(lineup, @spares + @contest.lineup().map(entry => entry.hue))
   @contest.begin_round(lineup, recording)
   @carpet.assign_all(lineup)

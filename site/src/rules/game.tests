@@ -35,7 +35,7 @@ test "a reshaped design takes one new color, and its old carpet stays" {
   run_for(edit game, 15)
   game.reshape(3, Design(5, 3))
   game.reshape(3, Design(6, 3))
-  expect game.bench.lineup().map(it => it.hue) == [:poppy, :gold, :teal, :pink]
+  expect game.bench.entries.map(it => it.hue) == [:poppy, :gold, :teal, :pink]
 
   painted = paint_of(game, :violet)
   game.shake()
@@ -99,12 +99,12 @@ test "reshaping all four designs, round after round, only rakes the round before
   game.keeps_shaking = false
   for wing in 2..=3 {
     run_for(edit game, 30)
-    flown = game.bench.lineup().map(it => it.hue)
+    flown = game.bench.entries.map(it => it.hue)
     painted = flown.map(hue => paint_of(game, hue))
     for slot in 0..4 { game.reshape(slot, Design(wing, slot)) }
     game.shake()
     expect painted.all(count => count > 0) and flown.map(hue => paint_of(game, hue)) == painted
-    expect game.bench.lineup().all(it => paint_of(game, it.hue) == 0)
+    expect game.bench.entries.all(it => paint_of(game, it.hue) == 0)
   }
 }
 
@@ -243,7 +243,7 @@ test "a child who flies no more than eight designs sees each in one color, and l
 ) {
   var game = Game(1)
   game.keeps_shaking = false
-  first = game.bench.lineup()
+  first = game.bench.entries
   var hues = Map.of(first, entry => (entry.design, entry.hue))
   for slides in turns {
     for slide in slides {

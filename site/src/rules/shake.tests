@@ -170,5 +170,5 @@ test "a handful starts a waiting round's tape, and is no trial there either" {
   game.shake(amount: :handful)
   wait_for_all(edit game)
   expect game.contest.air.tick > 0 and released_in(game) == [1, 1, 1, 1]
-  expect game.bench.lineup().all(it => game.contest.trial_of(it.design, :evening) == :untried)
+  expect game.bench.entries.all(it => game.contest.trial_of(it.design, :evening) == :untried)
 }

@@ -4,8 +4,8 @@ header { display: flex; align-items: baseline; justify-content: space-between; g
 h2 { margin: 0; font-size: 1.1em; }
 small { color: var(--muted-foreground); font-size: 0.85em; }
 .star { color: var(--primary); font-weight: 700; }
-.seed { display: grid; grid-template-columns: 2.4rem auto; justify-content: start; align-items: center; gap: 0.2rem; }
-.seed small { display: block; }
+.design { display: grid; grid-template-columns: 2.4rem auto; justify-content: start; align-items: center; gap: 0.2rem; }
+.design small { display: block; }
 .paint { display: flex; flex-wrap: wrap; gap: 0 0.3rem; }
 button { min-height: 1.7rem; padding: 0 0.5rem; vertical-align: middle; font-size: 0.9em; line-height: 1; }
 

@@ -14,14 +14,15 @@ data Line {
   wing: Share,
   balance: Notch,
   hues: List<Hue>,
-  points: List<Figure>,
+  points: List<Points>,
   usual: Text,
   longest: Text,
 }
 
 Line is fields.Fields
 
-data Figure { text: Text, has_star: Bool }
+// A cell of points, as it's written.
+data Points { text: Text, has_star: Bool }
 
 fn lines_of(rows: [Row], chosen: Recording) -> List<Line> {
   starred = List.filled_by(total_column + 1, at => starred_in(rows, at))
@@ -31,27 +32,27 @@ fn lines_of(rows: [Row], chosen: Recording) -> List<Line> {
       wing: row.design.wing,
       balance: row.design.balance,
       hues: row.hues,
-      points: List.filled_by(starred.size, at => figure_of(row, at, starred[at])),
+      points: List.filled_by(starred.size, at => points_of(row, at, starred[at])),
       usual: meters_in_words(score?.usual),
       longest: reach_in_words(score?.longest),
     }
   })
 }
 
-fn figure_of(row: Row, at: Int, starred: Int?) -> Figure {
+fn points_of(row: Row, at: Int, starred: Int?) -> Points {
   if row.points_in(at) is some(points) {
-    return Figure { text: points.with_commas(), has_star: starred == points }
+    return Points { text: points.with_commas(), has_star: starred == points }
   }
 
   is_flying = row.trials.get(at) is some(:flying(_))
-  Figure { text: if is_flying { "flying" } else { blank }, has_star: false }
+  Points { text: if is_flying { "flying" } else { blank }, has_star: false }
 }
 
 pub view Notebook() {
   live chosen = exhibit.summary.recording
   live lines = lines_of(exhibit.summary.rows, @chosen)
   live columns = [
-    column("seed", "Seed", has_data: false),
+    column("design", "Seed", has_data: false),
     column("paint", "Paint", has_data: false),
     column("morning", "Morning", numeric: true, has_data: false),
     column("noon", "Noon", numeric: true, has_data: false),
@@ -74,12 +75,12 @@ pub view Notebook() {
     <data_table.Table table={@table} label="Fair trials" cards={false}>
       view cell(line, field) {
         match field {
-          "seed" => <Seed line={line}/>
-          "paint" => <Paint hues={line.hues}/>
-          "morning" => <Points figure={line.points[0]}/>
-          "noon" => <Points figure={line.points[1]}/>
-          "evening" => <Points figure={line.points[2]}/>
-          "total" => <Points figure={line.points[total_column]}/>
+          "design" => <DesignCell line={line}/>
+          "paint" => <PaintCell hues={line.hues}/>
+          "morning" => <PointsCell points={line.points[0]}/>
+          "noon" => <PointsCell points={line.points[1]}/>
+          "evening" => <PointsCell points={line.points[2]}/>
+          "total" => <PointsCell points={line.points[total_column]}/>
           "usual" => "{line.usual}"
           "longest" => "{line.longest}"
           else => <button
@@ -94,14 +95,14 @@ pub view Notebook() {
   </section>
 }
 
-view Seed(line: Line) {
-  <div class="seed" style.--hue={line.hues.first()?.css else "#8d857c"}>
+view DesignCell(line: Line) {
+  <div class="design" style.--hue={line.hues.first()?.css else "#8d857c"}>
     <Thumbnail shape={Design(line.wing, line.balance)}/>
     <span>"Wing {line.wing} " <small>{balance_in_words(line.balance)}</small></span>
   </div>
 }
 
-view Paint(hues: List<Hue>) {
+view PaintCell(hues: List<Hue>) {
   <div class="paint">
     if hues.is_empty() { <span class="muted">"No paint"</span> }
     for hue in hues {
@@ -110,9 +111,9 @@ view Paint(hues: List<Hue>) {
   </div>
 }
 
-view Points(figure: Figure) {
-  <span class.star={figure.has_star}>
-    if figure.has_star { "★" }
-    {figure.text}
+view PointsCell(points: Points) {
+  <span class.star={points.has_star}>
+    if points.has_star { "★" }
+    {points.text}
   </span>
 }

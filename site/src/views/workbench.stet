@@ -22,7 +22,7 @@ pub view Workbench(edit shows_notebook: Bool) {
       on.select={exhibit.choose(value)}
     >
       view label(slot) {
-        hue = exhibit.lineup[slot].hue
+        hue = exhibit.summary.on_bench[slot].hue
         <span class="swatch" style.background-color={hue.css}></span>
         {hue.title}
       }
