@@ -136,8 +136,9 @@ test "landings paint their own recording's carpet, which outlasts a lost GPU and
   tab.click("Violet")
   tab.type("Wing", "9")
   tab.click("Shake the tree")
-  snags =
-    game_after(14 * 60).snags_in(:morning).filter(it => it.lane > 16 and it.entry.hue == :violet)
+  snags = game_after(14 * 60).snags
+    .hung_in(:morning)
+    .filter(it => it.lane > 16 and it.entry.hue == :violet)
   for (recording, is_shown) in [("Warm noon", false), ("Breezy morning", true)] {
     tab.type("Recorded gusts", recording)
     draw_once(tab)
@@ -347,7 +348,7 @@ test "ribbons trail the gliders, caught seeds stay in the leaves, and more ripen
     .filter(it => it.color.r > 0.9 and it.color.g > 0.5 and 86 < it.from.x < 100)
   expect gold.size > 10 and gold.count(stroke => shows_line(tab, stroke)) > gold.size / 2
 
-  snags = game.snags_in(:morning).filter(snag => snag.lane > 16)
+  snags = game.snags.hung_in(:morning).filter(snag => snag.lane > 16)
   expect snags.size > 10
     and snags.size / 2 < snags.count(snag => {
       looks_like(color_in_lane(tab, snag.at.x, snag.at.y, snag.lane), snag.entry.hue)

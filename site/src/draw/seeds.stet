@@ -46,7 +46,7 @@ pub fn Swarm.new(game: Game, scene: Scene) -> Swarm {
     }
   }
 
-  for snag in game.snags_in(game.contest.air.recording) {
+  for snag in game.snags.hung_in(game.contest.air.recording) {
     (at, look) = (snag.at.to_f32(), find_or_add(edit kinds, (snag.entry.design, snag.entry.hue)))
     sprites.push(Sprite { at, heading: direction(at.x * 40) * 0.7, lane: F32(snag.lane), look })
   }

@@ -4,10 +4,11 @@ import ./carpet { Carpet }
 import ./contest { Arrival, Contest }
 import ./design { Design }
 import ./entry { Entry, Hue }
-import ./flight { Vector, ticks_per_second }
+import ./flight { ticks_per_second }
 import ./flock { Flock }
-import ./forest { Lane, Spot }
+import ./forest { Spot }
 import ./shake { Amount, Shake }
+import ./snags { Snag, Snags }
 import ./wind { Air, Recording }
 
 // This keeps a frame's work within bounds, however eagerly the tree is shaken.
@@ -16,19 +17,13 @@ const most_shakes_aloft = 3
 // This doesn't divide a tape's length, so each shake meets different gusts.
 const ticks_between_shakes = 19 * ticks_per_second
 
-const most_snags = 1500
-
-// A seed that's caught in a tree.
-pub data Snag { entry: Entry, at: Vector, lane: Lane }
-
-// `snags` has only the latest seeds to be caught in each recording. The tallies count them all.
 // `spares` has the colors that aren't in the round, with the longest unused first.
 pub type Game {
   pub readonly bench: Bench,
   pub readonly contest: Contest,
   pub readonly carpet: Carpet,
+  pub readonly snags: Snags = Snags(),
   pub keeps_shaking: Bool = true,
-  snags: List<List<Snag>> = List.filled(Recording.all.size, []),
   spares: List<Hue>,
 }
   // A round always has four designs, and each owns the color that it paints with.
@@ -58,9 +53,7 @@ pub type Game {
   claim @contest.ledger.aloft <= 12 * @contest.seeds_per_shake
 
   // No seed hangs in a tree in a color that has gone to another design.
-  claim @snags.size == Recording.all.size and every hung in @snags {
-    hung.size <= most_snags and every snag in hung { @carpet.has_layer_for(snag.entry) }
-  }
+  claim @snags.match_colors_of(@carpet)
 
   // Nothing that a child does touches a seed that's been shaken, or the gusts that it's in.
   claim every pub method except [step] { @contest.has_flights_of(old @contest) }
@@ -286,7 +279,7 @@ fn Game.begin_round(edit self, recording: Recording) {
   @spares = left_by(lineup, @spares + @contest.lineup().map(entry => entry.hue))
   @contest.begin_round(lineup, recording)
   @carpet.assign_all(lineup)
-  for edit hung in @snags { hung.retain(snag => @carpet.has_layer_for(snag.entry)) }
+  @snags.rake(@carpet)
 }
 
 pub fn Game.step(edit self) {
@@ -318,14 +311,9 @@ pub fn Game.step(edit self) {
     if not @carpet.has_layer_for(arrival.entry) { continue }
     match arrival.ending {
       :landed(spot) => @carpet.paint(arrival.entry, arrival.recording, spot)
-      :caught(at, lane) =>
-        @snags[Int(arrival.recording)].push(Snag { entry: arrival.entry, at, lane })
+      :caught(at, lane) => @snags.hang(Snag { entry: arrival.entry, at, lane }, arrival.recording)
       :blown_away(_) => {}
     }
-  }
-
-  for edit hung in @snags {
-    if hung.size > most_snags { hung.remove_range(0, hung.size - most_snags) }
   }
 
   // Left to itself, the tree goes on with this round's designs, and doesn't take a half-made one.
@@ -359,8 +347,6 @@ pub proof fn no_color_misleads(game: Game, one: Flock, other: Flock) {
   }
 }
 
-pub fn Game.snags_in(self, recording: Recording) -> [Snag] { @snags[Int(recording)] }
-
 // This is none until the round's first shake.
 pub fn Game.ticks_since_shake(self) -> Int? {
   @contest.air.tick - (try @contest.shakes.last()).tick
@@ -371,9 +357,7 @@ spec fn Game.has_begun_round(self, lineup: [Entry], earlier: Game) -> Bool {
   @contest.air.tick == 0
     and @contest.lineup() == lineup
     and @carpet.is_ready_for(lineup, earlier.carpet)
-    and (every at, hung in @snags {
-      identical(hung, earlier.snags[at].filter(snag => @carpet.has_layer_for(snag.entry)))
-    })
+    and @snags.are_raked_from(earlier.snags, @carpet)
     and every flock in @contest.flocks { flock.points == 0 }
 }
 

@@ -1,4 +1,5 @@
 import ./design { Notch, Share }
+import ./flight { Vector }
 import ./playing { drop_handful, fresh_game, run_for, try_out, wait_for_all }
 import ./seed { Ending, Seed }
 
@@ -199,14 +200,19 @@ test "once a recording's trees are full, each seed that's caught takes the place
   var game = Game(40)
   oldest = Snag { entry: game.bench.entry(0), at: Vector { x: 0.0, y: 0.0 }, lane: 0 }
   full = List.filled(1500, oldest)
-  var crowded = Game { ..game, snags: List.filled(3, full) }
+  var snags = Snags()
+  for recording in Recording.all {
+    for snag in full { snags.hang(snag, recording) }
+  }
+
+  var crowded = Game { ..game, snags }
   run_for(edit game, 15)
   run_for(edit crowded, 15)
 
-  caught = game.snags_in(:morning)
+  caught = game.snags.hung_in(:morning)
   expect caught.size == game.contest.ledger.caught > 0
-  expect crowded.snags_in(:morning) == full[caught.size..] + caught
-  expect crowded.snags_in(:noon) == full and crowded.snags_in(:evening) == full
+  expect crowded.snags.hung_in(:morning) == full[caught.size..] + caught
+  expect crowded.snags.hung_in(:noon) == full and crowded.snags.hung_in(:evening) == full
 }
 
 type Pause = Int where 0 <= it <= 12
@@ -338,7 +344,7 @@ test "each recording has its own carpet and caught seeds, which are kept while a
   expect carpet_of(game, :morning) == [882, 544, 843, 974, 0, 0, 0, 0]
   expect carpet_of(game, :evening) == [849, 398, 758, 946, 0, 0, 0, 0]
   expect carpet_of(game, :noon).sum() == 0
-  expect Recording.all.map(recording => game.snags_in(recording).size) == [617, 0, 678]
+  expect Recording.all.map(recording => game.snags.hung_in(recording).size) == [617, 0, 678]
 }
 
 test "choosing another recording three seconds in changes nothing about where the seeds end" {
@@ -387,8 +393,8 @@ test "the ninth design warns, then rakes its color from every recording's carpet
   game.shake()
   for recording in Recording.all {
     expect carpet_of(game, recording) == [0] + carpet_of(earlier, recording)[1..]
-    expect game.snags_in(recording)
-      == earlier.snags_in(recording).filter(snag => snag.entry.hue != :poppy)
+    expect game.snags.hung_in(recording)
+      == earlier.snags.hung_in(recording).filter(snag => snag.entry.hue != :poppy)
   }
 }
 

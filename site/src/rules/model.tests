@@ -5,8 +5,9 @@ import ./carpet
 import ./design { Design, Share }
 import ./entry { Entry, Hue }
 import ./forest { Spot }
-import ./game { Game, Snag }
+import ./game { Game }
 import ./seed { Ending, Seed }
+import ./snags { Snag }
 import ./trial { Score, Trial }
 import ./wind { Air, Recording }
 
@@ -140,8 +141,8 @@ test "whatever a child does, each recording keeps just what its own seeds would 
 
   for recording in Recording.all {
     caught = model.snags.filter(it => it.0 == recording).map(it => it.1)
-    expect game.snags_in(recording).size == caught.size
-    expect caught.all(snag => game.snags_in(recording).has(snag))
+    expect game.snags.hung_in(recording).size == caught.size
+    expect caught.all(snag => game.snags.hung_in(recording).has(snag))
   }
 }
 
