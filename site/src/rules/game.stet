@@ -9,6 +9,7 @@ import ./flock { Flock }
 import ./forest { Spot }
 import ./shake { Amount, Shake }
 import ./snags { Snag, Snags }
+import ./spares { Spares, is_lineup, suits }
 import ./wind { Air, Recording }
 
 // This keeps a frame's work within bounds, however eagerly the tree is shaken.
@@ -17,37 +18,21 @@ const most_shakes_aloft = 3
 // This doesn't divide a tape's length, so each shake meets different gusts.
 const ticks_between_shakes = 19 * ticks_per_second
 
-// `spares` has the colors that aren't in the round, with the longest unused first.
 pub type Game {
   pub readonly bench: Bench,
   pub readonly contest: Contest,
   pub readonly carpet: Carpet,
   pub readonly snags: Snags = Snags(),
   pub keeps_shaking: Bool = true,
-  spares: List<Hue>,
+  spares: Spares,
 }
   // A round always has four designs, and each owns the color that it paints with.
-  claim @contest.flocks.size == bench.slot_count
+  claim is_lineup(@contest.lineup())
   claim every flock in @contest.flocks { @carpet.has_layer_for(flock.entry) }
-  claim every later, flock in @contest.flocks {
-    every earlier in 0..later { @contest.flocks[earlier].entry.hue != flock.entry.hue }
-  }
 
-  // A design that's shaped as it flew in this round has the color that it flew in.
-  claim every slot: Slot {
-    if @bench.entry(slot).design == @contest.flocks[slot].entry.design {
-      is_in_round(@bench, slot, @contest.lineup())
-    }
-  }
-
-  // A new shape never has the color of a design in this round, whose paint it would rake away.
-  claim every slot: Slot {
-    is_in_round(@bench, slot, @contest.lineup())
-      or not has_hue(@contest.lineup(), @bench.entry(slot).hue)
-  }
-
-  // No color is ever lost from the spares, and none is spare while it's in the round.
-  claim every hue: Hue { @spares.has(hue) == not has_hue(@contest.lineup(), hue) }
+  // Each tab has its color from the round or else a spare one, and all the rest are spare too.
+  claim every slot: Slot { suits(@bench.entry(slot), slot, @contest.lineup()) }
+  claim @spares.are_left_by(@contest.lineup())
 
   // The air holds three full shakes of four designs at most.
   claim @contest.ledger.aloft <= 12 * @contest.seeds_per_shake
@@ -92,7 +77,7 @@ pub fn Game.new(seeds_per_shake: Size = 1000) -> Game {
   contest.begin_round(bench.entries, :morning)
   carpet.assign_all(bench.entries)
 
-  var game = Game { bench, contest, carpet, spares: left_by(bench.entries, Hue.all) }
+  var game = Game { bench, contest, carpet, spares: Spares(bench.entries) }
   game.shake()
   game
 }
@@ -108,58 +93,16 @@ pub fn Game.reshape(edit self, slot: Slot, design: Design) {
   claim if design == old @bench.entry(slot).design {
     @bench == old @bench
   } else {
-    @bench.entry(slot).hue == old @hue_for(slot, design)
+    @bench.entry(slot).hue == old @spares.hue_for(design, slot, @bench, @contest.lineup(), @carpet)
   }
 
   if design == @bench.entry(slot).design { return }
-  @bench.put(slot, Entry { hue: @hue_for(slot, design), design })
-}
-
-fn Game.hue_for(self, slot: Slot, design: Design) -> Hue {
-  claim @bench.is_free(result, slot)
-
-  // A design only costs paint if none of the free colors is its own, and then it's the oldest.
-  spec choices = @spares.filter(hue => @bench.is_free(hue, slot))
-  claim if design == @contest.flocks[slot].entry.design {
-    result == @contest.flocks[slot].entry.hue
-  } else if any hue in choices { @carpet.has_layer_for(Entry { hue, design }) } {
-    @spares.has(result) and @carpet.has_layer_for(Entry { hue: result, design })
-  } else {
-    @spares.has(result) and choices.first() == result
-  }
-
-  flown = @contest.flocks[slot].entry
-  if design == flown.design { return flown.hue }
-  free = @spares.filter(hue => @bench.is_free(hue, slot))
-  own = free.first_where(hue => @carpet.has_layer_for(Entry { hue, design }))
-
-  // No claim needs this step, but it shows that no child can reach the panic.
-  prove not free.is_empty() by { has_a_free_hue(@bench, slot, @contest.lineup()) }
-  own else free.first() else panic("three other designs can't hold all four spare colors")
-}
-
-// The round and the other three designs hold seven of the eight colors at most.
-proof fn has_a_free_hue(shapes: Bench, slot: Slot, round: [Entry]) {
-  require round.size == 4
-  claim any hue: Hue { shapes.is_free(hue, slot) and not has_hue(round, hue) }
-
-  prove any hue in Hue.all {
-    (every at in 0..4 { round[at].hue != hue })
-      and every at in 0..4 { at == slot or shapes.entry(at).hue != hue }
-  }
-}
-
-// Those of the hues that the lineup doesn't use, in the same order.
-fn left_by(lineup: [Entry], hues: [Hue]) -> List<Hue> {
-  claim every hue: Hue {
-    result.has(hue) == (hues.has(hue) and not has_hue(lineup, hue))
-  }
-
-  hues.filter(hue => lineup.all(entry => entry.hue != hue))
+  hue = @spares.hue_for(design, slot, @bench, @contest.lineup(), @carpet)
+  @bench.put(slot, Entry { hue, design })
 }
 
 pub fn Game.has_new_designs(self) -> Bool {
-  claim result == (count_in_round(@bench, @contest.lineup()) < 4)
+  claim result == any slot: Slot { @bench.entry(slot) != @contest.flocks[slot].entry }
 
   @bench.entries != @contest.lineup()
 }
@@ -270,13 +213,10 @@ fn Game.begin_round(edit self, recording: Recording) {
     }
   }
 
-  // The colors that it retires wait behind those that were spare already.
-  claim @spares == (old @spares + old @contest.lineup().map(entry => entry.hue)).filter(
-    hue => not has_hue(@bench.entries, hue)
-  )
+  claim @spares.follow_from(old @spares, old @contest.lineup(), @bench.entries)
 
   lineup = @bench.entries
-  @spares = left_by(lineup, @spares + @contest.lineup().map(entry => entry.hue))
+  @spares.turn_over(@contest.lineup(), lineup)
   @contest.begin_round(lineup, recording)
   @carpet.assign_all(lineup)
   @snags.rake(@carpet)
@@ -392,16 +332,4 @@ spec fn paints(arrival: Arrival, index: Int, on: Carpet) -> Bool {
   arrival.ending is :landed(spot)
     and carpet.index_of(arrival.recording, spot, arrival.entry.hue) == index
     and on.has_layer_for(arrival.entry)
-}
-
-spec fn is_in_round(shapes: Bench, slot: Slot, round: [Entry]) -> Bool {
-  round.get(slot) == shapes.entry(slot)
-}
-
-spec fn count_in_round(shapes: Bench, round: [Entry]) -> Int {
-  range_list(0, bench.slot_count).count(slot => is_in_round(shapes, slot, round))
-}
-
-spec fn has_hue(round: [Entry], hue: Hue) -> Bool {
-  any it in round { it.hue == hue }
 }
