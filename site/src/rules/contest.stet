@@ -1,5 +1,4 @@
-// The designs that are being compared, and the air that they share. A round lasts until a design or
-// the recording changes, or a full shake follows only handfuls. Of different rounds, only the
+// The designs that are being compared, and the air that they share. Of different rounds, only the
 // trials in the notebook can be compared.
 import ./design { Design }
 import ./entry { Entry }
@@ -60,12 +59,28 @@ pub type Contest {
 
 fn count_aloft(flock: Flock) -> Int { flock.seeds.size }
 
-pub fn Contest.new(seeds_per_shake: Size) -> Contest {
-  Contest { seeds_per_shake, notebook: Notebook(seeds_per_shake) }
+// The first round begins at once, and waits for its first shake.
+pub fn Contest.new(seeds_per_shake: Size, lineup: [Entry], recording: Recording) -> Contest {
+  var contest = Contest { seeds_per_shake, notebook: Notebook(seeds_per_shake) }
+  contest.begin_round(lineup, recording)
+  contest
 }
 
 // The round's designs, which stay as they flew while others are shaped on the bench.
 pub fn Contest.lineup(self) -> List<Entry> { @flocks.map(flock => flock.entry) }
+
+// Whether such a shake can't be part of this round. A round compares one lineup in one recording,
+// and only its first shake can be a trial, so a full shake can't follow only handfuls.
+pub fn Contest.needs_new_round(
+  self,
+  lineup: [Entry],
+  recording: Recording,
+  amount: Amount,
+) -> Bool {
+  lineup != @lineup()
+    or recording != @air.recording
+    or (amount == :full and @has_had_only_handfuls())
+}
 
 pub fn Contest.has_had_only_handfuls(self) -> Bool {
   claim result == (@shakes.size > 0 and not any shake in @shakes { shake.amount == :full })

@@ -19,7 +19,7 @@ fn play_round(edit contest: Contest, lineup: [Entry], recording: Recording) -> L
 }
 
 test "twins in two colors land on the very same ground" {
-  var contest = Contest(15)
+  var contest = Contest(15, [], :morning)
   flocks = play_round(edit contest, [glider, Entry { ..glider, hue: :pink }], each(Recording.all))
   expect flocks[0].distances.landings.sum() > 0
   expect flocks[0].distances.landings == flocks[1].distances.landings
@@ -28,15 +28,14 @@ test "twins in two colors land on the very same ground" {
 }
 
 test "a result depends on the recording, and not on the rivals or on earlier rounds" {
-  var contest = Contest(15)
+  var contest = Contest(15, [], :morning)
   alone = play_round(edit contest, [glider], :morning)[0].distances.landings
   expect play_round(edit contest, [spinner, glider], :morning)[1].distances.landings == alone
   expect play_round(edit contest, [glider], :evening)[0].distances.landings != alone
 }
 
 test "seeds of an earlier round are counted in the ledger, and not in the new round" {
-  var contest = Contest(15)
-  contest.begin_round([glider, spinner], :morning)
+  var contest = Contest(15, [glider, spinner], :morning)
   contest.shake()
   _ = run_for(edit contest, 3)
   contest.begin_round([glider], :evening)
@@ -54,8 +53,7 @@ test "a shake's seeds end just as they would have if no new round had begun" (
   later: List<(Ticks, Recording)>,
 ) {
   set_time_limit(5m)
-  var left_alone = Contest(5)
-  left_alone.begin_round([glider], recording)
+  var left_alone = Contest(5, [glider], recording)
   left_alone.shake()
 
   var interrupted = copy left_alone, arrivals = List<Arrival>()
@@ -72,8 +70,7 @@ test "a shake's seeds end just as they would have if no new round had begun" (
 }
 
 test "of two trials under way the earlier is counted, and a third doesn't hide their result" {
-  var contest = Contest(30)
-  contest.begin_round([glider], :morning)
+  var contest = Contest(30, [glider], :morning)
   expect contest.trial_of(glider.design, :morning) == :untried
   contest.shake()
   while contest.ledger.aloft > 20 { _ = contest.step() }

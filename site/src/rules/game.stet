@@ -1,4 +1,5 @@
-// The whole exhibit, with nothing about how it's drawn.
+// The whole exhibit, with nothing about how it's drawn: when the tree shakes, which designs fly,
+// and when that starts a round.
 import ./bench { Bench, Slot }
 import ./carpet { Carpet }
 import ./contest { Arrival, Contest }
@@ -17,6 +18,11 @@ const most_shakes_aloft = 3
 
 // This doesn't divide a tape's length, so each shake meets different gusts.
 const ticks_between_shakes = 19 * ticks_per_second
+
+// Where a shake or a round takes its designs from. When a child releases seeds, they're the
+// bench's. Otherwise they're the round's own again, since the bench's may be half made, and taking
+// them could rake away paint.
+type Source = bench | round
 
 pub type Game {
   pub readonly bench: Bench,
@@ -73,10 +79,10 @@ pub fn Game.new(seeds_per_shake: Size = 1000) -> Game {
   claim result.contest.shakes == [Shake { tick: 0, amount: :full }]
 
   bench = Bench()
-  var contest = Contest(seeds_per_shake), carpet = Carpet()
-  contest.begin_round(bench.entries, :morning)
+  var carpet = Carpet()
   carpet.assign_all(bench.entries)
 
+  contest = Contest(seeds_per_shake, bench.entries, :morning)
   var game = Game { bench, contest, carpet, spares: Spares(bench.entries) }
   game.shake()
   game
@@ -125,7 +131,7 @@ fn Game.has_room_for(self, shakes: Int) -> Bool {
     <= (most_shakes_aloft - shakes) * bench.slot_count * @contest.seeds_per_shake
 }
 
-// A handful waits for as much room as a full shake does.
+// A child shakes the tree. A handful waits for as much room as a full shake does.
 pub fn Game.shake(edit self, amount: Amount = :full) {
   // A shake never changes the recording, or what's on the bench.
   claim @contest.air.recording == old @contest.air.recording and @has_settings_of(old self)
@@ -134,38 +140,26 @@ pub fn Game.shake(edit self, amount: Amount = :full) {
     @has_released(amount.count(@contest.seeds_per_shake), old self) and not @has_new_designs()
   }
 
-  // A changed design starts a round.
-  claim if old @can_shake() and old @has_new_designs() {
-    @has_begun_round(@bench.entries, old self) and @contest.shakes == [Shake { tick: 0, amount }]
+  // A changed design starts a round, and so does a full shake after only handfuls. Otherwise this
+  // round goes on.
+  claim if old @can_shake() {
+    if old @has_new_designs() or (amount == :full and old @contest.has_had_only_handfuls()) {
+      @has_begun_round(@bench.entries, old self) and @contest.shakes == [Shake { tick: 0, amount }]
+    } else {
+      @contest.round_number == old @contest.round_number
+        and @contest.air == old @contest.air
+        and @contest.shakes == old @contest.shakes + [Shake { tick: @contest.air.tick, amount }]
+    }
   }
 
-  // So does a full shake after only handfuls. Otherwise this round goes on. Neither costs paint.
-  claim if old @can_shake() and not old @has_new_designs() {
-    @carpet == old @carpet
-      and if amount == :full and old @contest.has_had_only_handfuls() {
-        @has_begun_again(old self)
-      } else {
-        @contest.air == old @contest.air
-          and @contest.shakes == old @contest.shakes + [Shake { tick: @contest.air.tick, amount }]
-      }
-  }
+  // Only a changed design costs paint.
+  claim if old @can_shake() and old @has_new_designs() { @has_raked_for_round(old self) }
+  claim if not old @has_new_designs() { @carpet == old @carpet }
 
-  if not @can_shake() { return }
-  if @has_new_designs() { @begin_round(@contest.air.recording) }
-  @release(amount)
+  if @can_shake() { @release(:bench, @contest.air.recording, amount) }
 }
 
-// A trial has to be a round's first shake, so a full shake after only handfuls starts a new round.
-fn Game.release(edit self, amount: Amount) {
-  proved require @can_shake()
-
-  if amount == :full and @contest.has_had_only_handfuls() {
-    @contest.begin_round(@contest.lineup(), @contest.air.recording)
-  }
-
-  @contest.shake(amount: amount)
-}
-
+// A child chooses a recording, which shakes the tree too if there's room.
 pub fn Game.play(edit self, recording: Recording) {
   claim @contest.air.recording == recording and @has_settings_of(old self)
 
@@ -184,24 +178,40 @@ pub fn Game.play(edit self, recording: Recording) {
   }
 
   // Trying the same designs in other gusts costs no paint at all.
+  claim if recording != old @contest.air.recording { @has_raked_for_round(old self) }
   claim if not old @has_new_designs() { @carpet == old @carpet }
 
   if recording == @contest.air.recording { return }
-  if @can_shake() {
-    @begin_round(recording)
-    @shake()
-  } else {
-    @contest.begin_round(@contest.lineup(), recording)
+  if @can_shake() { @release(:bench, recording, :full) } else { @begin_round(:round, recording) }
+}
+
+// Every shake comes through here, whoever gives it.
+fn Game.release(edit self, source: Source, recording: Recording, amount: Amount) {
+  proved require @can_shake()
+
+  if @contest.needs_new_round(@lineup_from(source), recording, amount) {
+    @begin_round(source, recording)
+  }
+
+  @contest.shake(amount: amount)
+}
+
+fn Game.lineup_from(self, source: Source) -> List<Entry> {
+  match source {
+    :bench => @bench.entries
+    :round => @contest.lineup()
   }
 }
 
-fn Game.begin_round(edit self, recording: Recording) {
-  claim @has_begun_round(@bench.entries, old self)
-    and @has_settings_of(old self)
-    and @has_released(0, old self)
+// This is the only way that one round follows another.
+fn Game.begin_round(edit self, source: Source, recording: Recording) {
+  spec next = old @lineup_from(source)
+  claim @has_begun_round(next, old self) and @has_raked_for_round(old self)
+  claim @has_settings_of(old self) and @has_released(0, old self)
   claim @contest.air.recording == recording and @contest.shakes.is_empty()
   claim @contest.has_flights_of(old @contest) and @contest.has_trials_of(old @contest)
-  claim if not old @has_new_designs() { @carpet == old @carpet }
+  claim @spares.follow_from(old @spares, old @contest.lineup(), next)
+  claim if next == old @contest.lineup() { @carpet == old @carpet }
 
   // A child can always compare the new designs with the ones that they replace.
   claim every entry in old @contest.lineup() {
@@ -213,9 +223,7 @@ fn Game.begin_round(edit self, recording: Recording) {
     }
   }
 
-  claim @spares.follow_from(old @spares, old @contest.lineup(), @bench.entries)
-
-  lineup = @bench.entries
+  lineup = @lineup_from(source)
   @spares.turn_over(@contest.lineup(), lineup)
   @contest.begin_round(lineup, recording)
   @carpet.assign_all(lineup)
@@ -226,6 +234,7 @@ pub fn Game.step(edit self) {
   // Each landing adds one fleck to its own recording's carpet, and nothing else adds any.
   claim @has_painted(old @contest.next_arrivals(), old @carpet)
   claim @contest.lineup() == old @contest.lineup() and @has_settings_of(old self)
+  claim @contest.air.recording == old @contest.air.recording
 
   // The tree shakes itself just when it's had 19 seconds' rest and at most one full shake is aloft.
   spec now = if old @contest.shakes.is_empty() { 0 } else { old @contest.air.tick + 1 }
@@ -237,10 +246,12 @@ pub fn Game.step(edit self) {
   // After only handfuls, that starts a round. Otherwise the tape runs on, unless the round is
   // waiting for its first shake.
   claim if shakes_itself and old @contest.has_had_only_handfuls() {
-    @has_begun_again(old self)
+    @has_begun_round(old @contest.lineup(), old self)
+      and @contest.shakes == [Shake { tick: 0, amount: :full }]
   } else {
     added = if shakes_itself { [Shake { tick: now, amount: :full }] } else { [] }
-    @contest.air == Air { ..old @contest.air, tick: now }
+    @contest.round_number == old @contest.round_number
+      and @contest.air.tick == now
       and @contest.shakes == old @contest.shakes + added
   }
 
@@ -256,10 +267,11 @@ pub fn Game.step(edit self) {
     }
   }
 
-  // Left to itself, the tree goes on with this round's designs, and doesn't take a half-made one.
-  // It always leaves room in the air for a child's shake.
+  // Left to itself, the tree always leaves room in the air for a child's shake.
   is_due = (@ticks_since_shake() else ticks_between_shakes) >= ticks_between_shakes
-  if @keeps_shaking and is_due and @has_room_for(2) { @release(:full) }
+  if @keeps_shaking and is_due and @has_room_for(2) {
+    @release(:round, @contest.air.recording, :full)
+  }
 }
 
 // The color of a seed that's flying in this recording. It's none, for gray, if its own would
@@ -292,21 +304,18 @@ pub fn Game.ticks_since_shake(self) -> Int? {
   @contest.air.tick - (try @contest.shakes.last()).tick
 }
 
-// These designs face the start of the recording with no points, on the `earlier` carpet.
+// The `earlier` round is over, and these designs face the start of a recording with no points.
 spec fn Game.has_begun_round(self, lineup: [Entry], earlier: Game) -> Bool {
-  @contest.air.tick == 0
+  @contest.round_number == earlier.contest.round_number + 1
+    and @contest.air.tick == 0
     and @contest.lineup() == lineup
-    and @carpet.is_ready_for(lineup, earlier.carpet)
-    and @snags.are_raked_from(earlier.snags, @carpet)
     and every flock in @contest.flocks { flock.points == 0 }
 }
 
-// The `earlier` round's designs have opened a new one in the same recording, with a full shake.
-spec fn Game.has_begun_again(self, earlier: Game) -> Bool {
-  @contest.air == Air { ..earlier.contest.air, tick: 0 }
-    and @contest.lineup() == earlier.contest.lineup()
-    and @contest.shakes == [Shake { tick: 0, amount: :full }]
-    and every flock in @contest.flocks { flock.points == 0 }
+// The `earlier` carpet and trees have lost just the colors that the round took from other designs.
+spec fn Game.has_raked_for_round(self, earlier: Game) -> Bool {
+  @carpet.is_ready_for(@contest.lineup(), earlier.carpet)
+    and @snags.are_raked_from(earlier.snags, @carpet)
 }
 
 // That many seeds of each of the four designs have joined the seeds that were aloft `earlier`.
