@@ -1,5 +1,8 @@
+import shading { Quad, Rgba, Vec2, abs, random, vec2 }
+import ../rules/carpet { layer_count }
 import ../rules/design { Design }
 import ../rules/entry { Entry, Hue }
+import ../rules/forest
 import ../rules/game { Game }
 import ../rules/playing { fresh_game, run_for, try_out, wait_for_all }
 import ./scene { light_of }
@@ -19,7 +22,7 @@ fn grow_all_over(edit painted: Carpet, edit meadow: Meadow) {
 }
 
 fn sizes_in(meadow: Meadow) -> (F32, F32) {
-  (meadow.flecks.items().sum(it => it.size), meadow.flowers.items().sum(it => it.size))
+  (meadow.dabs.items().sum(it => it.radius.now), meadow.flowers.items().sum(it => it.height.now))
 }
 
 test "another recording's paint and flowers go at once, and come back fully grown" {
@@ -60,14 +63,14 @@ data Photo { pixels: List<Hue?> = List.filled(columns * rows, none) }
 fn Photo.new(painted: Carpet, round: [Hue]) -> Photo {
   var meadow = Meadow(:morning), photo = Photo {}
   for _ in 0..2 { meadow.grow(painted, :morning, round, 9) }
-  for fleck in meadow.flecks.items() {
-    if fleck.size > 0 {
-      photo.draw(fleck, fleck.dab(), uv => fleck.paint_at(morning, uv))
+  for dab in meadow.dabs.items() {
+    if dab.radius.now > 0 {
+      photo.draw(dab.fleck, dab.quad(), uv => dab.color_at(morning, uv))
     }
   }
 
   for flower in meadow.flowers.items() {
-    photo.draw(flower, flower.stalk(morning, flower.size), uv => flower.bloom_at(morning, uv))
+    photo.draw(flower.fleck, flower.quad(morning, true), uv => flower.color_at(morning, uv))
   }
 
   photo
@@ -213,5 +216,5 @@ test "however often each was shaken, every design shows where it lands most, and
   var meadow = Meadow(:morning)
   meadow.grow(painted, :morning, Hue.all[4..], 9)
   counts = painted.counts_in(:morning)
-  expect meadow.flecks.items().all(fleck => (fleck.size > 0) == (counts[fleck.index] > 0))
+  expect meadow.dabs.items().all(dab => (dab.radius.now > 0) == (counts[dab.fleck.index] > 0))
 }

@@ -36,6 +36,19 @@ pub fn spot_of(index: Size) -> Spot {
   Spot { column: place % column_count, lane: place / column_count % lane_count }
 }
 
+// Which layer a count is in. The shaders call this and the next, so their indexes are u32s.
+pub fn layer_of(index: u32) -> u32 { index % u32(layer_count) }
+
+// The index of the count that's on the same spot as this one, in that layer.
+pub fn index_beside(index: u32, layer: u32) -> u32 { index - layer_of(index) + layer }
+
+// All of a color's landings, among the counts of one recording.
+pub fn landings_of(hue: Hue, counts: [u32]) -> Int {
+  var landings = 0
+  for index in Int(hue)..counts.size by layer_count { landings += counts[index] }
+  landings
+}
+
 // The counts of one recording alone.
 pub fn Carpet.counts_in(self, recording: Recording) -> [u32] {
   claim result.size == fleck_count and every spot: Spot {

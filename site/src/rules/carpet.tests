@@ -43,3 +43,13 @@ test "a landing paints just its own recording, and raking clears them all" {
   carpet.assign(Entry { ..spinner, hue: :gold })
   expect carpet.counts.sum() == 0
 }
+
+test "a count's index leads to its own color, and to each other color on its spot" (
+  at: Spot,
+  hue: Hue,
+  other: Hue,
+) {
+  index = u32(index_of(:morning, at, hue))
+  expect layer_of(index) == u32(Int(hue))
+  expect index_beside(index, u32(Int(other))) == u32(index_of(:morning, at, other))
+}

@@ -4,10 +4,7 @@ import ./playing { drop_handful, fresh_game, run_for, try_out, wait_for_all }
 import ./seed { Ending, Seed }
 
 fn paint_in(game: Game, recording: Recording, hue: Hue) -> Int {
-  counts = game.carpet.counts_in(recording)
-  var total = 0
-  for index in Int(hue)..counts.size by carpet.layer_count { total += counts[index] }
-  total
+  carpet.landings_of(hue, game.carpet.counts_in(recording))
 }
 
 fn paint_of(game: Game, hue: Hue) -> Int {
