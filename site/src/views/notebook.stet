@@ -1,12 +1,13 @@
 // Every design that has been released, with its trials and the colors of its paint.
 import fields
-import extra/data_table { Query, column }
+import extra/data_table { Column, Query, column }
 import ../exhibit
 import ../rows { Row, starred_in, total_column }
 import ../rules/design { Design, Notch, Share }
 import ../rules/entry { Hue }
 import ../rules/wind { Recording }
 import ./specimen { Thumbnail }
+import ./tables { ColumnHeading, TableSection }
 import ./words { balance_in_words, blank, meters_in_words, reach_in_words }
 
 // A row as it's written. `points` has one for each recording, and then the total.
@@ -48,31 +49,42 @@ fn points_of(row: Row, at: Int, starred: Int?) -> Points {
   Points { text: if is_flying { "flying" } else { blank }, has_star: false }
 }
 
+fn points_column(field: Str, label: Str, is_chosen: Bool = false) -> Column {
+  cell_class: HtmlName? = if is_chosen { "chosen" } else { none }
+  column(field, label, numeric: true, cell_class: cell_class, has_data: false)
+}
+
 pub view Notebook() {
   live chosen = exhibit.summary.recording
   live lines = lines_of(exhibit.summary.rows, @chosen)
   live columns = [
-    column("design", "Seed", has_data: false),
-    column("paint", "Paint", has_data: false),
-    column("morning", "Morning", numeric: true, has_data: false),
-    column("noon", "Noon", numeric: true, has_data: false),
-    column("evening", "Evening", numeric: true, has_data: false),
-    column("total", "Total", numeric: true, has_data: false),
-    column("usual", "Usual", sortable: false, numeric: true),
-    column("longest", "Longest", sortable: false, numeric: true),
-    data_table.actions_column("Bring back"),
+    column("design", "Seed", cell_class: "first-line", has_data: false),
+    column("paint", "Paint", cell_class: "first-line", has_data: false),
+    points_column("morning", "Morning", is_chosen: @chosen == :morning),
+    points_column("noon", "Noon", is_chosen: @chosen == :noon),
+    points_column("evening", "Evening", is_chosen: @chosen == :evening),
+    points_column("total", "Total"),
+    column("usual", "Usual", sortable: false, numeric: true, cell_class: "usual"),
+    column("longest", "Longest", sortable: false, numeric: true, cell_class: "longest"),
+    Column {
+      ..data_table.actions_column("Bring back"),
+      cell_class: "table-actions bring-back first-line",
+    },
   ]
 
   // The rows are all on one page, since an unpaged table's can't vary in height.
   live query = Query { page_size: @lines.size }
   live table = data_table.table(@lines, line => "{line.wing} {line.balance}", @columns, @query)
 
-  <section class="notebook {@chosen.name}">
-    <header>
-      <h2>"Fair trials"</h2>
-      <small>"Order, Usual and Longest: {@chosen.title}"</small>
-    </header>
+  <TableSection
+    class="notebook"
+    title="Fair trials"
+    note="Order, Usual and Longest: {@chosen.title}"
+  >
     <data_table.Table table={@table} label="Fair trials" cards={false}>
+      view header(index, heading) {
+        <ColumnHeading table={@table} index={index} column={heading}/>
+      }
       view cell(line, field) {
         match field {
           "design" => <DesignCell line={line}/>
@@ -92,7 +104,7 @@ pub view Notebook() {
         }
       }
     </data_table.Table>
-  </section>
+  </TableSection>
 }
 
 view DesignCell(line: Line) {

@@ -4,6 +4,7 @@ import extra/data_table { column }
 import ../exhibit
 import ../report { Progress }
 import ../rules/entry { Hue }
+import ./tables { ColumnHeading, TableSection }
 import ./words { meters_in_words, reach_in_words }
 
 // The Longest column shows `longest`, and is sorted by `longest_rank`.
@@ -40,23 +41,30 @@ fn Standing.new(progress: Progress) -> Standing {
 
 pub view Scoreboard() {
   live standings = exhibit.summary.round.map(progress => Standing(progress))
+  live released = exhibit.summary.round[0].tally.released
   live best = @standings.map(standing => standing.points).max() else 0
   live columns = [
-    column("hue", "Seed"),
-    column("points", "Points", numeric: true),
+    column("hue", "Seed", cell_class: "broad first-line"),
+    column("points", "Points", numeric: true, cell_class: "points broad first-line"),
     column("sunlit", "Sun", numeric: true),
     column("shaded", "Shade", numeric: true),
     column("caught", "Trees", numeric: true),
     column("blown_away", "Gone", numeric: true),
     column("aloft", "Flying", numeric: true),
-    column("usual", "Usual", numeric: true),
-    column("longest_rank", "Longest", numeric: true),
+    column("usual", "Usual", numeric: true, cell_class: "first-line"),
+    column("longest_rank", "Longest", numeric: true, cell_class: "first-line"),
   ]
   live table = data_table.table(@standings, standing => standing.hue.name, @columns)
 
-  <section class="scoreboard">
-    <Heading/>
+  <TableSection
+    class="scoreboard"
+    title="This round: {@released.with_commas()} of each"
+    note="In the sun, a seed scores its kernel × the clearing's number."
+  >
     <data_table.Table table={@table} label="This round" cards={false}>
+      view header(index, heading) {
+        <ColumnHeading table={@table} index={index} column={heading}/>
+      }
       view cell(standing, field) {
         match field {
           "hue" => {
@@ -77,16 +85,7 @@ pub view Scoreboard() {
       }
     </data_table.Table>
     <Ledger/>
-  </section>
-}
-
-view Heading() {
-  live released = exhibit.summary.round[0].tally.released
-
-  <header>
-    <h2>"This round: {@released.with_commas()} of each"</h2>
-    <small>"In the sun, a seed scores its kernel × the clearing's number."</small>
-  </header>
+  </TableSection>
 }
 
 view Ledger() {
