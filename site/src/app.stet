@@ -12,7 +12,7 @@ view Page() {
     <Stage/>
     <div class="dock">
       <Workbench shows_notebook={edit @shows_notebook}/>
-      <Shaker/>
+      <div class="shaking"><Shaker/></div>
       <div class="board" class.open={@shows_notebook}>
         if @shows_notebook { <Notebook/> } else { <Scoreboard/> }
       </div>

@@ -193,9 +193,34 @@ test "on a phone or a tablet, a finger can slide to every wing and every weight"
   }
 }
 
+const pixels_per_rem = 16.0
+
+// The dock's padding, by which a table on a small screen is narrower than the screen.
+const dock_padding = 32
+
+const page_styles: Str = embed "../style.css"
+const table_styles: Str = embed "views/tables.css"
+
+// The widths, in pixels, that a style sheet's @media and @container rules turn on.
+fn breakpoints_in(styles: Str) -> List<Int> {
+  styles.lines()
+    .filter(line => line.starts_with("@"))
+    .flat_map(line => line.split('(').list().filter(it => it.contains("width")))
+    .flat_map(condition => condition.replace(")", "").split(' ').list().map(it => "{it}"))
+    .filter_map(word => (try word.strip_suffix("rem")).to_float())
+    .map(rems => (rems * pixels_per_rem).to_int_clamped())
+}
+
+expect breakpoints_in("@media (1.5rem <= width < 3rem) and (height > 5rem) \{\n  a \{ width: 7rem ")
+  == [24, 48]
+
 // These are every tenth width, and those on each side of where the layout changes.
-const widths =
-  List.filled_by(109, k => 360 + 10 * k) + [551, 552, 671, 672, 935, 936, 1127, 1128, 1920]
+fn widths_to_try() -> List<Int> {
+  (of_page, of_tables) = (breakpoints_in(page_styles), breakpoints_in(table_styles))
+  expect not of_page.is_empty() and not of_tables.is_empty()
+  breakpoints = Set.of(of_page + of_tables.map(width => width + dock_padding)).keys()
+  List.filled_by(109, k => 360 + 10 * k) + breakpoints.flat_map(it => [it - 1, it]) + [1920]
+}
 
 test "at every width from 360 up, by touch or mouse, everything fits and the sliders are long enough" {
   set_time_limit(30m)
@@ -208,7 +233,7 @@ test "at every width from 360 up, by touch or mouse, everything fits and the sli
 
   // The scoreboard comes first, and then the notebook.
   for _ in 0..2 {
-    misfits = widths.filter(width => {
+    misfits = widths_to_try().filter(width => {
       tab.resize(width, 768)
       not fits_across(tab, width)
         or tab.bounding_boxes(css("input[type=range]")).any(slider => slider.width < 100.0)

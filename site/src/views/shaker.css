@@ -12,8 +12,9 @@ button { min-height: 3.1rem; padding: 0 0.5rem; border-radius: 0.8rem; line-heig
 .tape span { flex: 1; border-radius: 2px 2px 0 0; background: #5b7f8c; }
 .tape .playing { background: #fff; }
 
-@media (58.5rem <= width < 70.5rem) and (height >= 36rem) {
-  .shaker { display: grid; grid-area: 2 / 1 / auto / -1; grid-template-columns: auto minmax(0, 2fr) 10rem minmax(0, 1fr) auto; align-items: center; gap: 0.75rem; min-height: 0; }
+/* Where the page gives it a long strip, as on a tablet, its controls go side by side. */
+@container (width > 50rem) {
+  .shaker { display: grid; grid-template-columns: auto minmax(0, 2fr) 10rem minmax(0, 1fr) auto; align-items: center; gap: 0.75rem; min-height: 0; }
   button { padding: 0 0.75rem; }
   .tape { height: 1.9rem; }
 }
