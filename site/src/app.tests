@@ -9,7 +9,7 @@ import ./rules/game { Game }
 import ./rules/seed { Seed }
 import ./looking {
   color_at, color_in_lane, draw_once, game_after, looks_like, make_design, open_forest,
-  open_resting_forest, pass_time,
+  open_resting_forest, overflows, pass_time,
 }
 
 with test_tabs
@@ -230,7 +230,7 @@ test "the scoreboard accounts for every seed, and a tree that's told to rest rel
   best = game.contest.flocks.map(flock => flock.points).max() else 0
   expect without_commas(tab, ".best") == ["{best}"]
   expect tab.bounding_boxes(css("thead th")).map(box => box.x) == columns
-  expect not tab.overflows_horizontally(css("tbody tr > *"))
+  expect not overflows(tab)
 
   tab.click("Longest")
   expect tab.texts(css("tbody tr > :last-child")) == ["45 m", "66 m", "113 m", "130+ m"]

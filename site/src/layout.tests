@@ -1,6 +1,6 @@
 // Tests of what fits on a screen.
 import test_tabs { BoundingBox, BrowserTab, css, open_blank_tab, open_tab, role, wait }
-import ./looking { make_design, open_resting_forest, wait_for_seeds }
+import ./looking { make_design, open_resting_forest, overflows, wait_for_seeds }
 
 with test_tabs
 
@@ -26,7 +26,7 @@ test "the forest, the bench, the shaker and the whole scoreboard fit on a screen
   }
 
   expect tab.bounding_box(css("canvas")).height > 450.0
-  expect not tab.overflows_horizontally(css("html, .dock, .scoreboard > *, tbody tr > *"))
+  expect not overflows(tab)
 }
 
 test "the two buttons that shake are side by side within the shaker, from a phone to a wide screen" {
@@ -40,7 +40,7 @@ test "the two buttons that shake are side by side within the shaker, from a phon
     expect [tree, handful].all(it => is_within(it, tab.bounding_box(css(".shaker"))))
     expect tree.x >= 0.0 and tree.x + tree.width < handful.x and tree.y == handful.y
     expect handful.x + handful.width <= F64(width)
-    expect not tab.overflows_horizontally(css("html, .dock, .shaker, .shaker button"))
+    expect not overflows(tab)
   }
 }
 
@@ -51,8 +51,6 @@ fn count_rows_shown(tab: BrowserTab) -> Int {
   tab.bounding_boxes(css("tbody tr"))
     .count(row => is_within(row, box) and row.y >= headings.y + headings.height - 1.0)
 }
-
-const scrollers = "html, .dock, .notebook > *, tbody tr > *"
 
 test "nine designs in, the notebook shows five rows beside the bench, and fits a phone" {
   set_time_limit(20m)
@@ -72,14 +70,14 @@ test "nine designs in, the notebook shows five rows beside the bench, and fits a
     expect tab.count(css("tbody tr")) == 9 and count_rows_shown(tab) >= 5
     expect shows_all(tab, "canvas, input, .verdict, .notebook", width, 768)
     expect tab.bounding_boxes(css("canvas, input")) == places
-    expect not tab.overflows_horizontally(css(scrollers))
+    expect not overflows(tab)
     tab.click("Notebook")
   }
 
   tab.resize(390, 844)
   tab.click("Notebook")
   expect shows_all(tab, "canvas, .workbench, .notebook", 390, 844)
-  expect not tab.overflows_horizontally(css(scrollers))
+  expect not overflows(tab)
   expect tab.bounding_boxes(css("tbody tr > *")).all(it => it.x >= 0.0 and it.x + it.width <= 390.0)
 
   // This row is the eighth, so it has to be scrolled to.
@@ -91,7 +89,7 @@ test "nine designs in, the notebook shows five rows beside the bench, and fits a
   expect tab.has_text(css(".ledger"), "All 12,000 seeds")
 }
 
-test "five rows show on a touch screen too, even if one of them has four colors" {
+test "five rows show on a touch screen too, if it's only the fifth that has four colors" {
   set_time_limit(5m)
   (tab, width) = (open_blank_tab(), each(1024, 1366))
   tab.add_touch_screen()
@@ -103,18 +101,13 @@ test "five rows show on a touch screen too, even if one of them has four colors"
   tab.click("Shake the tree")
   tab.click("Notebook")
   expect tab.texts(css(".paint"))[4] == "Pink Snow Blue Orange" and count_rows_shown(tab) == 5
-  expect not tab.overflows_horizontally(css(scrollers))
+  expect not overflows(tab)
 }
 
 // Nothing scrolls sideways, and no figure, heading or button is cut short or off the screen.
 fn fits_across(tab: BrowserTab, width: Int) -> Bool {
   boxes = tab.bounding_boxes(css(".dock :is(th, td, button, input, select, output)"))
-  boxes.all(box => box.x >= 0.0 and box.x + box.width <= F64(width))
-    and not tab.overflows_horizontally(
-      css(
-        "html, .dock, .board > * > *, tbody tr > *, .design, .dock button, output, [role=tablist]"
-      )
-    )
+  boxes.all(box => box.x >= 0.0 and box.x + box.width <= F64(width)) and not overflows(tab)
 }
 
 // This gives the notebook its widest figures. A result is the same whenever its trial is flown, so

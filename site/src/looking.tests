@@ -1,4 +1,4 @@
-// Helpers for the tests that look at the picture.
+// Helpers for the tests that open the page.
 import test_tabs { BrowserTab, TestColor, css, open_blank_tab, role, wait }
 import vectors { vec3 }
 import ./rules/entry { Hue }
@@ -75,8 +75,18 @@ pub fn wait_for_seeds(tab: BrowserTab) {
   while not tab.has_text(css(".ledger"), "+ 0 flying") { wait(1s) }
 }
 
-pub fn make_design(tab: BrowserTab, hue: Str, wing: Int, weight: Int) {
+// Reshapes the design on the tab of this color. With no `weight`, that stays where it is.
+pub fn make_design(tab: BrowserTab, hue: Str, wing: Int, weight: Int? = none) {
   tab.click(role(:tab, hue))
   tab.type("Wing", "{wing}")
-  tab.type("Weight", "{weight}")
+  if weight is some(notch) { tab.type("Weight", "{notch}") }
 }
+
+// None of these may be too narrow for what's in it.
+const must_fit: List<Text> = [
+  "html", ".dock", ".dock button", "[role=tablist]", "output", ".shaker", ".table-section > *",
+  "tbody tr > *", ".design",
+]
+
+// Whether anything scrolls sideways, or has its words cut short.
+pub fn overflows(tab: BrowserTab) -> Bool { tab.overflows_horizontally(css(must_fit.join(", "))) }

@@ -1,8 +1,9 @@
 import ../quarry
 import ../rules/design { Design }
-import ../rules/playing { fresh_game }
+import ../rules/playing { fresh_game, run_for, wait_for_all }
 
-fn run_for(edit game: Game, edit trails: Trails, seconds: Int) {
+// Runs the game with its ribbons, none of which may ever leap.
+fn trace_for(edit game: Game, edit trails: Trails, seconds: Int) {
   for _ in 0..seconds * 60 {
     game.step()
     trails.follow(game.contest)
@@ -13,21 +14,21 @@ fn run_for(edit game: Game, edit trails: Trails, seconds: Int) {
 test "a ribbon never leaps to a seed of the next round, and fades once its seed is down" {
   var game = Game(1), trails = Trails()
   game.keeps_shaking = false
-  run_for(edit game, edit trails, 6)
+  trace_for(edit game, edit trails, 6)
   expect trails.ribbons(game).size > 200
   game.play(:evening)
-  run_for(edit game, edit trails, 60)
+  trace_for(edit game, edit trails, 60)
   expect trails.ribbons(game).is_empty()
 }
 
 test "ribbons go on fading while a round holds its tape" {
   var game = Game(1), trails = Trails()
   game.keeps_shaking = false
-  run_for(edit game, edit trails, 4)
+  trace_for(edit game, edit trails, 4)
   for _ in 0..2 { game.shake() }
   game.play(:evening)
   expect trails.ribbons(game).size > 0
-  run_for(edit game, edit trails, 4)
+  trace_for(edit game, edit trails, 4)
   expect game.contest.air.tick == 0 and trails.ribbons(game).is_empty()
 }
 
@@ -37,7 +38,7 @@ fn count_gray(trails: Trails, game: Game) -> Int {
 
 test "a ribbon is gray while its recording isn't the chosen one, or its color is another design's" {
   var game = Game(1), trails = Trails()
-  run_for(edit game, edit trails, 4)
+  trace_for(edit game, edit trails, 4)
   all = trails.ribbons(game).size
   expect all > 0 and count_gray(trails, game) == 0
 
@@ -64,13 +65,13 @@ test "three seconds after a second handful, all 40 of its seeds have ribbons and
   set_time_limit(10m)
   var game = fresh_game(), trails = Trails()
   for _ in 0..2 {
-    playing.run_for(edit game, 60)
+    run_for(edit game, 60)
     game.shake(amount: :handful)
   }
 
   expect quarry.pick(game, 0) is none
   trails.follow(game.contest)
-  run_for(edit game, edit trails, 3)
+  trace_for(edit game, edit trails, 3)
   expect game.contest.ledger.aloft == 40
   for slot, flock in game.contest.flocks {
     expect numbers_traced(trails, flock.entry.hue) == List.filled_by(10, k => 1010 + k)
@@ -84,7 +85,7 @@ test "only the round's latest handful has extra ribbons, and a full shake doesn'
   var game = fresh_game(), trails = Trails()
   for _ in 0..2 { game.shake(amount: :handful) }
   game.shake()
-  run_for(edit game, edit trails, 3)
+  trace_for(edit game, edit trails, 3)
 
   // The handfuls are 1,000 to 1,009 and 1,010 to 1,019. A seed may be caught in the crown by now.
   poppies = game.contest.flocks[0].seeds.map(seed => seed.number).sorted()
@@ -92,10 +93,10 @@ test "only the round's latest handful has extra ribbons, and a full shake doesn'
   expect numbers_traced(trails, :poppy) == poppies.filter(it => it % 125 == 0 or 1010 <= it <= 1019)
 
   // The next round uses those numbers again.
-  playing.wait_for_all(edit game)
+  wait_for_all(edit game)
   game.play(:noon)
   game.shake()
-  run_for(edit game, edit trails, 3)
+  trace_for(edit game, edit trails, 3)
   expect numbers_traced(trails, :poppy).has(1000)
   expect numbers_traced(trails, :poppy).all(number => number % 125 == 0)
 }

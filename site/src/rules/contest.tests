@@ -3,7 +3,8 @@ import ./design { Design }
 const glider = Entry { hue: :gold, design: Design(12, 6) }
 const spinner = Entry { hue: :teal, design: Design(10, 0) }
 
-fn run_for(edit contest: Contest, seconds: Int) -> List<Arrival> {
+// Runs the contest for this long, and returns what came down.
+fn arrivals_in(edit contest: Contest, seconds: Int) -> List<Arrival> {
   var arrivals = List<Arrival>()
   for _ in 0..seconds * 60 { arrivals.append(contest.step()) }
   arrivals
@@ -12,9 +13,9 @@ fn run_for(edit contest: Contest, seconds: Int) -> List<Arrival> {
 fn play_round(edit contest: Contest, lineup: [Entry], recording: Recording) -> List<Flock> {
   contest.begin_round(lineup, recording)
   contest.shake()
-  _ = run_for(edit contest, 7)
+  _ = arrivals_in(edit contest, 7)
   contest.shake()
-  _ = run_for(edit contest, 45)
+  _ = arrivals_in(edit contest, 45)
   contest.flocks
 }
 
@@ -37,10 +38,10 @@ test "a result depends on the recording, and not on the rivals or on earlier rou
 test "seeds of an earlier round are counted in the ledger, and not in the new round" {
   var contest = Contest(15, [glider, spinner], :morning)
   contest.shake()
-  _ = run_for(edit contest, 3)
+  _ = arrivals_in(edit contest, 3)
   contest.begin_round([glider], :evening)
 
-  expect run_for(edit contest, 60).size == 30
+  expect arrivals_in(edit contest, 60).size == 30
   expect contest.ledger.released == 30 and contest.ledger.aloft == 0
   expect contest.stragglers.is_empty() and contest.flocks[0].tally == Tally()
   expect contest.flocks[0].points == 0
@@ -63,8 +64,8 @@ test "a shake's seeds end just as they would have if no new round had begun" (
     interrupted.shake()
   }
 
-  arrivals.append(run_for(edit interrupted, 90))
-  expected = run_for(edit left_alone, 90)
+  arrivals.append(arrivals_in(edit interrupted, 90))
+  expected = arrivals_in(edit left_alone, 90)
   expect expected.size == 5 and expected.all(it => it.recording == recording)
   expect arrivals.filter(it => it.entry == glider) == expected
 }
@@ -88,6 +89,6 @@ test "of two trials under way the earlier is counted, and a third doesn't hide t
   contest.begin_round([glider], :morning)
   contest.shake()
   expect contest.trial_of(glider.design, :morning) == result
-  _ = run_for(edit contest, 90)
+  _ = arrivals_in(edit contest, 90)
   expect contest.trial_of(glider.design, :morning) == result
 }

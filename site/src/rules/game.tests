@@ -1,7 +1,6 @@
 import ./design { Notch, Share }
 import ./flight { Vector }
-import ./playing { drop_handful, fresh_game, run_for, try_out, wait_for_all }
-import ./seed { Ending, Seed }
+import ./playing { drop_handful, ending_alone, fresh_game, run_for, try_out, wait_for_all }
 
 fn paint_in(game: Game, recording: Recording, hue: Hue) -> Int {
   carpet.landings_of(hue, game.carpet.counts_in(recording))
@@ -267,16 +266,6 @@ test "a child who flies no more than eight designs sees each in one color, and l
   expect game.carpet.counts.sum(count => Int(count)) == ledger.sunlit + ledger.shaded
 }
 
-// Flies one copy with no game around it, from the tick of its shake until `now`.
-fn ending_alone(design: Design, number: Int, from: Int, now: Air) -> Ending? {
-  var seed = Seed(design, number)
-  for tick in from..now.tick {
-    if seed.step(Air { ..now, tick }) is some(ending) { return ending }
-  }
-
-  none
-}
-
 // This has the clearings written out, so that it shares nothing with the scoring.
 table multiplier_at(meter: Int) -> Int {
   10..=21   => 1
@@ -299,7 +288,7 @@ test "whatever a child does, each design fares as its copies would have done alo
   for flock in round.flocks {
     (design, tally) = (flock.entry.design, flock.tally)
     endings = List.filled_by(starts.size, number => {
-      ending_alone(design, number, starts[number], round.air)
+      ending_alone(design, number, Air { ..round.air, tick: starts[number] }, until: round.air.tick)
     })
 
     multipliers = endings.filter_map(it => if it is some(:landed(spot)) {

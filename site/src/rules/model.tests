@@ -6,7 +6,8 @@ import ./design { Design, Share }
 import ./entry { Entry, Hue }
 import ./forest { Spot }
 import ./game { Game }
-import ./seed { Ending, Seed }
+import ./playing { ending_alone }
+import ./seed { Seed }
 import ./snags { Snag }
 import ./trial { Score, Trial }
 import ./wind { Air, Recording }
@@ -77,18 +78,11 @@ fn Model.step(edit self) {
   }
 }
 
-fn ending_alone(design: Design, number: Int, recording: Recording) -> Ending? {
-  var seed = Seed(design, number), air = Air { recording, tick: 0 }
-  loop {
-    if seed.step(air) is some(ending) { return ending }
-    air.tick += 1
-  }
-}
-
 // A result is worked out afresh from the design and the recording, and from nothing else.
 fn Model.trial_of(self, design: Design, recording: Recording) -> Trial {
   if @finished.has((design, recording)) {
-    endings = List.filled_by(full_shake, number => ending_alone(design, number, recording))
+    endings =
+      List.filled_by(full_shake, number => ending_alone(design, number, Air { recording, tick: 0 }))
     return :scored(Score(endings, design.kernel))
   }
 

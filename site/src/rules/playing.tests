@@ -1,6 +1,8 @@
 // Helpers for the tests that play a game.
 import ./design { Design }
 import ./game { Game }
+import ./seed { Ending, Seed }
+import ./wind { Air }
 
 // The game of a fresh page, with Keep shaking switched off at once.
 pub fn fresh_game() -> Game {
@@ -29,4 +31,20 @@ pub fn drop_handful(edit game: Game, design: Design) {
   game.reshape(0, design)
   game.shake(amount: :handful)
   wait_for_all(edit game)
+}
+
+// Flies one copy with no game around it. It sets out in the air `from`, and this is none if it's
+// still flying at the tick `until`.
+pub fn ending_alone(
+  design: Design,
+  number: Int,
+  from: Air,
+  until: Int = Int.max_value(),
+) -> Ending? {
+  var seed = Seed(design, number)
+  for tick in from.tick..until {
+    if seed.step(Air { ..from, tick }) is some(ending) { return ending }
+  }
+
+  none
 }

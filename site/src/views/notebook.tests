@@ -1,5 +1,5 @@
 import test_tabs { BrowserTab, css, open_tab, role, wait }
-import ../looking { make_design, open_forest, open_resting_forest, wait_for_seeds }
+import ../looking { make_design, open_forest, open_resting_forest, overflows, wait_for_seeds }
 
 with test_tabs
 
@@ -93,6 +93,6 @@ test "after all three recordings, each row has its points, its total and its sta
   expect read_rows(tab)[2] == "Wing 10 in the middle Poppy 3,680 ★4,100 ★6,140 13,920 12 m 113 m"
   for width in [390, 1024, 1130, 1366] {
     tab.resize(width, 768)
-    expect not tab.overflows_horizontally(css(".dock, .notebook > *, tbody tr > *"))
+    expect not overflows(tab)
   }
 }

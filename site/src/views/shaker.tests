@@ -85,14 +85,9 @@ test "a child who watches a handful and then shakes the tree reads how the new s
   expect tab.texts(line) == ["Trial: 2,114 points. 4,336 fewer than the seed before."]
 }
 
-fn stretch(tab: BrowserTab, hue: Str, wing: Int) {
-  tab.click(role(:tab, hue))
-  tab.type("Wing", "{wing}")
-}
-
 // All eight colors have then flown, and there's room in the air for one more shake.
 fn shake_four_new_designs(tab: BrowserTab) {
-  for hue in ["Poppy", "Gold", "Teal", "Violet"] { stretch(tab, hue, 9) }
+  for hue in ["Poppy", "Gold", "Teal", "Violet"] { make_design(tab, hue, 9) }
   expect tab.is_visible("Shake to try your new seed!")
   tab.click("Shake the tree")
 }
@@ -106,19 +101,19 @@ test "the hint names the colors that a shake would rake, in bench order, unless 
     ("Orange", "Poppy, Gold and Teal"),
     ("Pink", "Violet, Poppy, Gold and Teal"),
   ] {
-    stretch(tab, hue, 5)
+    make_design(tab, hue, 5)
     expect tab.is_visible("Shake to try your new seed! Old {names} paint will go.")
   }
 
   tab.click("Shake the tree")
-  stretch(tab, "Poppy", 6)
+  make_design(tab, "Poppy", 6)
   expect tab.is_visible("The air is full. Let some land.")
 }
 
 test "a design that has its own old color back rakes nothing, so there's no warning" {
   tab = open_tab("/")
   shake_four_new_designs(tab)
-  stretch(tab, "Pink", 10)
+  make_design(tab, "Pink", 10)
   expect tab.is_visible("Shake to try your new seed!") and tab.is_visible(role(:tab, "Poppy"))
 }
 
@@ -128,7 +123,7 @@ test "a warning doesn't move the controls from under a child's finger" {
   tab.resize(each(1140, 1600, 1024, 800), 780)
   shake_four_new_designs(tab)
   place = tab.bounding_box(css(".specimen"))
-  for hue in ["Pink", "Snow", "Blue", "Orange"] { stretch(tab, hue, 5) }
+  for hue in ["Pink", "Snow", "Blue", "Orange"] { make_design(tab, hue, 5) }
   expect tab.bounding_box(css(".specimen")) == place
 }
 
