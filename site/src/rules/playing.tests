@@ -1,8 +1,10 @@
 // Helpers for the tests that play a game.
+import ./carpet
 import ./design { Design }
+import ./entry { Hue }
 import ./game { Game }
 import ./seed { Ending, Seed }
-import ./wind { Air }
+import ./wind { Air, Recording }
 
 // The game of a fresh page, with Keep shaking switched off at once.
 pub fn fresh_game() -> Game {
@@ -47,4 +49,12 @@ pub fn ending_alone(
   }
 
   none
+}
+
+pub fn paint_in(game: Game, recording: Recording, hue: Hue) -> Int {
+  carpet.landings_of(hue, game.carpet.counts_in(recording))
+}
+
+pub fn paint_of(game: Game, hue: Hue) -> Int {
+  Recording.all.sum(recording => paint_in(game, recording, hue))
 }
