@@ -9,7 +9,7 @@ import ./rules/game { Game }
 import ./rules/seed { Seed }
 import ./looking {
   color_at, color_in_lane, draw_once, game_after, looks_like, make_design, open_forest,
-  open_resting_forest, overflows, pass_time,
+  open_resting_forest, pass_time,
 }
 
 with test_tabs
@@ -180,62 +180,6 @@ test "each design's seam in the soil is marked under its landings, and nowhere e
   }
 }
 
-fn ledger_of(game: Game) -> Text {
-  all = game.contest.ledger
-  "All 4000 seeds so far = {all.sunlit} sun + {all.shaded} shade + {all.caught} trees + {all.blown_away} gone + {all.aloft} flying"
-}
-
-fn row_of(flock: Flock) -> List<Text> {
-  tally = flock.tally
-  usual = flock.distances.usual() else panic("some have landed")
-  longest = flock.distances.longest() else panic("some have landed")
-  counts: List<Int> = [
-    flock.points,
-    tally.sunlit,
-    tally.shaded,
-    tally.caught,
-    tally.blown_away,
-    tally.aloft,
-  ]
-  ["{flock.entry.hue.title}"]
-    + counts.map(count => "{count}")
-    + ["{usual} m", "{longest.meters}{if longest.is_crossing { "+" } else { "" }} m"]
-}
-
-fn without_commas(tab: BrowserTab, selector: Str) -> List<Text> {
-  tab.texts(css(selector)).map(text => text.replace(",", ""))
-}
-
-test "the scoreboard accounts for every seed, and a tree that's told to rest releases no more" {
-  set_time_limit(20m)
-  tab = open_forest()
-  tab.set_gpu_drawing(false)
-  expect tab.is_visible("This round: 1,000 of each") and tab.count(css(".best")) == 0
-  expect without_commas(tab, "tbody tr > *")[..9]
-    == ["Poppy", "0", "0", "0", "0", "0", "1000", "–", "–"]
-
-  columns = tab.bounding_boxes(css("thead th")).map(box => box.x)
-  tab.click("Keep shaking")
-  pass_time(tab, 25s)
-  var game = game_after(24 * 60 + 45, keeps_shaking: false)
-  while without_commas(tab, ".ledger") != [ledger_of(game)] {
-    game.step()
-    expect game.contest.air.tick < 26 * 60
-  }
-
-  expect tab.count(css(".tape .playing:nth-child({game.contest.air.tick / 60 + 1})")) == 1
-  expect game.contest.ledger.blown_away > 0
-  expect tab.texts(css("tbody tr > :last-child"))[1] == "130+ m"
-  expect without_commas(tab, "tbody tr > *") == game.contest.flocks.flat_map(flock => row_of(flock))
-  best = game.contest.flocks.map(flock => flock.points).max() else 0
-  expect without_commas(tab, ".best") == ["{best}"]
-  expect tab.bounding_boxes(css("thead th")).map(box => box.x) == columns
-  expect not overflows(tab)
-
-  tab.click("Longest")
-  expect tab.texts(css("tbody tr > :last-child")) == ["45 m", "66 m", "113 m", "130+ m"]
-}
-
 fn tap_at(tab: BrowserTab, x: F64, y: F64) {
   tab.point_at(css("canvas"), x, y)
   tab.pointer_down()
@@ -258,30 +202,6 @@ test "touching the mother tree shakes it, and touching the sky doesn't" {
   pass_time(tab, 2s)
   sky = color_at(tab, 150.0, 50.0)
   expect sky.r > sky.g
-}
-
-test "following a seed brings the camera close to it, and the signs come back with the forest" {
-  set_time_limit(20m)
-  tab = open_forest()
-  pass_time(tab, 4s)
-  tab.set_gpu_drawing(false)
-  tab.click("Gold")
-  tab.click("Follow a seed")
-  pass_time(tab, 5s)
-
-  ring = tab.bounding_box(css(".ring"))
-  (x, y) = (ring.x + ring.width / 2.0, ring.y + ring.height / 2.0)
-  expect (x - 570.0).abs() < 150.0 and (y - 280.0).abs() < 100.0
-  expect [-3.0, 0.0, 3.0].all(aside => looks_like(tab.color_at(css("canvas"), x + aside, y), :gold))
-
-  tab.set_gpu_drawing(false)
-  tab.click("Whole forest")
-  pass_time(tab, 3s)
-  expect not tab.is_visible("Whole forest") and tab.count(css(".ring")) == 0
-  expect tab.texts(css(".worth")) == ["×1", "×1", "×3", "×5"]
-  expect tab.texts(css(".ruler"))[..3] == ["20 m", "0 m", "20 m"]
-  zero = tab.bounding_boxes(css(".ruler"))[1]
-  expect (zero.x + zero.width / 2.0 - 1140.0 * 30.0 / 160.0).abs() < 3.0
 }
 
 // Where the ruler's 60 m mark is, and how far it is to the next, in pixels.

@@ -2,7 +2,7 @@
 import math { tau }
 import test_tabs { BrowserTab, TestColor, css, role, wait }
 import ./rules/entry { Hue }
-import ./looking { draw_once, looks_like, make_design, open_forest }
+import ./looking { draw_once, looks_like, make_design, open_forest, pass_time }
 
 with test_tabs
 
@@ -38,6 +38,30 @@ test "a new round lets go of the followed seed, even when it's the tree that sta
   wait(2s)
   expect tab.count(css(".ring")) == 0 and tab.is_visible("This round: 1,000 of each")
   expect tab.is_enabled("Follow a seed")
+}
+
+test "following a seed brings the camera close to it, and the signs come back with the forest" {
+  set_time_limit(20m)
+  tab = open_forest()
+  pass_time(tab, 4s)
+  tab.set_gpu_drawing(false)
+  tab.click("Gold")
+  tab.click("Follow a seed")
+  pass_time(tab, 5s)
+
+  ring = tab.bounding_box(css(".ring"))
+  (x, y) = (ring.x + ring.width / 2.0, ring.y + ring.height / 2.0)
+  expect (x - 570.0).abs() < 150.0 and (y - 280.0).abs() < 100.0
+  expect [-3.0, 0.0, 3.0].all(aside => looks_like(tab.color_at(css("canvas"), x + aside, y), :gold))
+
+  tab.set_gpu_drawing(false)
+  tab.click("Whole forest")
+  pass_time(tab, 3s)
+  expect not tab.is_visible("Whole forest") and tab.count(css(".ring")) == 0
+  expect tab.texts(css(".worth")) == ["×1", "×1", "×3", "×5"]
+  expect tab.texts(css(".ruler"))[..3] == ["20 m", "0 m", "20 m"]
+  zero = tab.bounding_boxes(css(".ruler"))[1]
+  expect (zero.x + zero.width / 2.0 - 1140.0 * 30.0 / 160.0).abs() < 3.0
 }
 
 // `x` and `y` are measured from the middle of the ring, in radii.

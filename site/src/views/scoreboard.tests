@@ -1,7 +1,67 @@
 import test_tabs { BrowserTab, css }
-import ../looking { make_design, open_resting_forest, wait_for_seeds }
+import ../looking {
+  game_after, make_design, open_forest, open_resting_forest, overflows, pass_time, wait_for_seeds,
+}
+import ../rules/flock { Flock }
+import ../rules/game { Game }
 
 with test_tabs
+
+fn ledger_of(game: Game) -> Text {
+  all = game.contest.ledger
+  "All 4000 seeds so far = {all.sunlit} sun + {all.shaded} shade + {all.caught} trees + {all.blown_away} gone + {all.aloft} flying"
+}
+
+fn row_of(flock: Flock) -> List<Text> {
+  tally = flock.tally
+  usual = flock.distances.usual() else panic("some have landed")
+  longest = flock.distances.longest() else panic("some have landed")
+  counts: List<Int> = [
+    flock.points,
+    tally.sunlit,
+    tally.shaded,
+    tally.caught,
+    tally.blown_away,
+    tally.aloft,
+  ]
+  ["{flock.entry.hue.title}"]
+    + counts.map(count => "{count}")
+    + ["{usual} m", "{longest.meters}{if longest.is_crossing { "+" } else { "" }} m"]
+}
+
+fn without_commas(tab: BrowserTab, selector: Str) -> List<Text> {
+  tab.texts(css(selector)).map(text => text.replace(",", ""))
+}
+
+test "the scoreboard accounts for every seed, and a tree that's told to rest releases no more" {
+  set_time_limit(20m)
+  tab = open_forest()
+  tab.set_gpu_drawing(false)
+  expect tab.is_visible("This round: 1,000 of each") and tab.count(css(".best")) == 0
+  expect without_commas(tab, "tbody tr > *")[..9]
+    == ["Poppy", "0", "0", "0", "0", "0", "1000", "–", "–"]
+
+  columns = tab.bounding_boxes(css("thead th")).map(box => box.x)
+  tab.click("Keep shaking")
+  pass_time(tab, 25s)
+  var game = game_after(24 * 60 + 45, keeps_shaking: false)
+  while without_commas(tab, ".ledger") != [ledger_of(game)] {
+    game.step()
+    expect game.contest.air.tick < 26 * 60
+  }
+
+  expect tab.count(css(".tape .playing:nth-child({game.contest.air.tick / 60 + 1})")) == 1
+  expect game.contest.ledger.blown_away > 0
+  expect tab.texts(css("tbody tr > :last-child"))[1] == "130+ m"
+  expect without_commas(tab, "tbody tr > *") == game.contest.flocks.flat_map(flock => row_of(flock))
+  best = game.contest.flocks.map(flock => flock.points).max() else 0
+  expect without_commas(tab, ".best") == ["{best}"]
+  expect tab.bounding_boxes(css("thead th")).map(box => box.x) == columns
+  expect not overflows(tab)
+
+  tab.click("Longest")
+  expect tab.texts(css("tbody tr > :last-child")) == ["45 m", "66 m", "113 m", "130+ m"]
+}
 
 test "a design that's brought back scores afresh in each round, and keeps its trial throughout" {
   set_time_limit(20m)
