@@ -1,4 +1,4 @@
-import test_tabs { BrowserTab, TestColor, css, open_tab, wait }
+import test_tabs { BrowserTab, TestColor, becomes_true, css, open_tab, role, wait }
 import ./draw/strokes { Stroke }
 import ./draw/trails { Trails }
 import ./draw/wisps
@@ -16,6 +16,26 @@ with test_tabs
 
 test "a browser with no GPU is told so" {
   expect open_tab("/").is_visible("This page needs WebGPU.")
+}
+
+test "a first visit goes as README.md tells it" {
+  set_time_limit(20m)
+  (tab, line) = (open_forest(is_drawing: false), css(".verdict"))
+  tab.set_frame_rate(30)
+  expect tab.texts(line) == ["Its trial has 1,000 still flying."]
+  expect becomes_true(45s, () => tab.texts(line) == ["Trial: 3,680 points."])
+
+  tab.type("Weight", "1")
+  expect tab.is_visible("1 forward") and tab.texts(role(:tab))[0] == "Pink"
+  expect tab.texts(line) == ["Not tried in these gusts yet."]
+
+  tab.click("Shake the tree")
+  result = "Trial: 6,450 points. 2,770 more than the seed before."
+  expect becomes_true(45s, () => tab.texts(line) == [result])
+
+  tab.click("Notebook")
+  expect tab.texts(css(".paint"))[..2] == ["Violet", "Pink"]
+  expect tab.texts(css(".star")) == ["★6,736"]
 }
 
 test "there's sky above and soil below, and the ground is bright just where it scores" {
