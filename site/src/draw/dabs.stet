@@ -4,7 +4,7 @@ import ./fleck { Eased, Fleck }
 import ./scene { Scene }
 import ./shares { Portion }
 
-// A dab closes most of its gap this many times a second, so the paint keeps up with the landings.
+// A dab takes about a seventh of a second to spread, so the paint keeps up with the landings.
 const spreading_rate: F32 = 7
 
 pub data Dab { fleck: Fleck, radius: Eased = Eased {} }

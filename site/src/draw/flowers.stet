@@ -13,7 +13,7 @@ const stem_color = srgb(0x2a6428)
 // A flower for every fleck would hide the carpet.
 const flowering_share: F32 = 0.05
 
-// A flower closes most of its gap this many times a second, so a child can watch it come up.
+// A flower takes a couple of seconds to grow, so a child can watch it come up.
 const growing_rate: F32 = 0.6
 
 pub data Flower { fleck: Fleck, height: Eased = Eased {} }
@@ -35,11 +35,10 @@ fn height_for(landings: F32) -> F32 {
   if landings < 1 { 3 * sqrt(landings) } else { min(3 + 0.5 * log2(landings), 4.8) }
 }
 
-// One that isn't shown has a quad with no area.
-pub fn Flower.quad(self, scene: Scene, is_shown: Bool) -> Quad {
-  (at, height) = (@fleck.at, if is_shown { @height.now } else { 0 })
-  upward = vec2(0.06 + 0.07 * sin(scene.drift * 0.7 - at.x * 0.6), 0.5) * height
-  Quad { center: at + upward, across: vec2(0.3 * height, 0), down: upward }
+// A `height` of 0 hides it.
+pub fn Flower.quad(self, scene: Scene, height: F32) -> Quad {
+  upward = vec2(0.06 + 0.07 * sin(scene.drift * 0.7 - @fleck.at.x * 0.6), 0.5) * height
+  Quad { center: @fleck.at + upward, across: vec2(0.3 * height, 0), down: upward }
 }
 
 pub fn Flower.color_at(self, scene: Scene, uv: Vec2) -> Rgba {

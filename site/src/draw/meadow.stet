@@ -47,7 +47,10 @@ pub fn Meadow.draw_flowers(self, edit pass: RenderPass, scene: Scene, from: F32,
   pass.draw_quads(
     @flowers,
     :alpha,
-    flower => flower.quad(scene, from <= flower.fleck.lane < to),
+    flower => flower.quad(
+      scene,
+      if from <= flower.fleck.lane < to { flower.height.now } else { 0 },
+    ),
     (pixel, flower) => flower.color_at(scene, pixel.uv),
   )
 }

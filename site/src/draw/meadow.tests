@@ -70,7 +70,11 @@ fn Photo.new(painted: Carpet, round: [Hue]) -> Photo {
   }
 
   for flower in meadow.flowers.items() {
-    photo.draw(flower.fleck, flower.quad(morning, true), uv => flower.color_at(morning, uv))
+    photo.draw(
+      flower.fleck,
+      flower.quad(morning, flower.height.now),
+      uv => flower.color_at(morning, uv),
+    )
   }
 
   photo
